@@ -1,0 +1,20 @@
+# Notes
+
+## Open questions about the spec
+- **How does the academy round?** The spec doesn't say. Each friction loss and height change is
+  rounded to the step in the tables, and those figures are then added, so that a student can check
+  every printed sum. On a long branch, this can differ from rounding once at the end, and it can
+  turn a near tie into a tie. A finer step narrows the gap.
+- **What if a layout falls so far that it needs less than no pressure?** The figure is printed as
+  it comes out, with a caution. The same caution is given for a crest on the way to a low nozzle.
+- **Do the academy's layouts ever join up again,** as twin lines into a siamese do? The spec says
+  that a layout is a tree, so there's no way to write that.
+
+## Rules that must always hold
+1. The flow in a hose is the sum of the nozzles beyond it.
+2. A hose's friction loss is the academy's coefficient times its length times its flow squared.
+3. The most demanding branch sets the pump pressure, and each other branch shows its excess.
+4. With the pump and the throttles set as the answer says, no nozzle is starved or overpressured.
+5. A length that isn't a whole number of sections is refused, and never rounded.
+6. The equipment list is just what it takes to build the layout.
+7. The normalized line describes the same layout, and so gives the same exercise.
