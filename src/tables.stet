@@ -1,0 +1,35 @@
+// The academy's tables: its units, its constants and the equipment that it has.
+import unicode
+import ./amounts { NonNegative, Positive }
+
+// These are only labels. Nothing is ever converted.
+pub data Units { length: Text, diameter: Text, flow: Text, pressure: Text }
+
+// The length and the flow that a friction coefficient is quoted for.
+pub data FrictionBasis { length: Positive, flow: Positive }
+
+pub data HoseSize { diameter: Positive, coefficient: NonNegative, section: Positive }
+
+pub type Outlets = Int where it >= 2
+
+// The loss counts when the flow is more than `above`.
+pub data Splitter { name: Text, outlets: Outlets, loss: NonNegative, above: NonNegative }
+
+pub data Nozzle { name: Text, flow: Positive, pressure: Positive }
+
+pub data Tables {
+  units: Units,
+  friction: FrictionBasis,
+  pressure_per_height: NonNegative,
+  rounding: Positive,
+  hoses: List<HoseSize>,
+  splitters: List<Splitter>,
+  nozzles: List<Nozzle>,
+}
+
+// Names are the same in upper and lower case.
+pub fn name_key(name: Str) -> Text { unicode.name_key(name) }
+
+pub fn is_name_char(char: Char) -> Bool {
+  unicode.is_letter(char) or char is '0'..='9' | '_' | '-' | '/' | '.'
+}

@@ -1,0 +1,153 @@
+// Reads the academy's tables from text, which has one entry on each line.
+import unicode
+import ./amounts { BadNumber, NonNegative, Positive, read, read_positive }
+import ./tables { FrictionBasis, HoseSize, Nozzle, Outlets, Splitter, Tables, Units }
+
+pub data BadTables { message: Text }
+
+data BadEntry { message: Text }
+
+table Entry | form: Str {
+  units     | "units length UNIT diameter UNIT flow UNIT pressure UNIT"
+  friction  | "friction length LENGTH flow FLOW"
+  height    | "height PRESSURE"
+  round     | "round STEP"
+  hose      | "hose DIAMETER coefficient NUMBER section LENGTH"
+  splitter  | "splitter NAME outlets COUNT loss PRESSURE [above FLOW]"
+  nozzle    | "nozzle NAME flow FLOW pressure PRESSURE"
+}
+
+// The entries that have been read so far.
+type Draft {
+  units: Units? = none,
+  friction: FrictionBasis? = none,
+  pressure_per_height: NonNegative? = none,
+  rounding: Positive? = none,
+  hoses: List<HoseSize> = [],
+  splitters: List<Splitter> = [],
+  nozzles: List<Nozzle> = [],
+  defined: Set<Text> = Set(),
+}
+
+pub fn parse(text: Str) -> Tables {
+  var draft = Draft {}
+  for index, line in text.trim_prefix("\u{feff}").lines() {
+    (content, _) = line.cut('#')
+    words = unicode.words(content)
+    if words.is_empty() { continue }
+    draft.add(words) catch e {
+      message = match e {
+        BadEntry(entry) => entry.message
+        BadNumber(number) => number.message
+      }
+
+      fail BadTables { message: "line {index + 1}: {message}" }
+    }
+  }
+
+  draft.finish()
+}
+
+fn Draft.add(edit self, words: [Str]) {
+  if words.any(word => word.char_list().any(char => char.is_unsafe_to_print())) {
+    fail BadEntry { message: "it has a control character" }
+  }
+
+  match words {
+    ["units", "length", length, "diameter", diameter, "flow", flow, "pressure", pressure] => {
+      @define("'units'")
+      @units = Units { length, diameter, flow, pressure }
+    }
+    ["friction", "length", length, "flow", flow] => {
+      @define("'friction'")
+      @friction = FrictionBasis {
+        length: read_positive(length, "the length"),
+        flow: read_positive(flow, "the flow"),
+      }
+    }
+    ["height", pressure] => {
+      @define("'height'")
+      @pressure_per_height = read(pressure, "the pressure")
+    }
+    ["round", step] => {
+      @define("'round'")
+      @rounding = read_positive(step, "the step")
+    }
+    ["hose", diameter, "coefficient", coefficient, "section", section] => {
+      size = HoseSize {
+        diameter: read_positive(diameter, "the diameter"),
+        coefficient: read(coefficient, "the coefficient"),
+        section: read_positive(section, "the section"),
+      }
+
+      @define("hose {amounts.show(size.diameter)}")
+      @hoses.push(size)
+    }
+    ["splitter", name, "outlets", outlets, "loss", loss] => @add_splitter(name, outlets, loss, "0")
+    ["splitter", name, "outlets", outlets, "loss", loss, "above", above] =>
+      @add_splitter(name, outlets, loss, above)
+    ["nozzle", name, "flow", flow, "pressure", pressure] => {
+      @define_name(name)
+      @nozzles.push(Nozzle {
+        name,
+        flow: read_positive(flow, "the flow"),
+        pressure: read_positive(pressure, "the pressure"),
+      })
+    }
+    else => fail BadEntry { message: expected_form(words[0]) }
+  }
+}
+
+fn expected_form(keyword: Str) -> Text {
+  if Entry.from_name(keyword) is some(entry) { return "expected: {entry.form}" }
+  "'{keyword}' isn't one of {Entry.all.map(entry => entry.name).join(", ")}"
+}
+
+fn Draft.add_splitter(edit self, name: Str, outlets: Str, loss: Str, above: Str) {
+  @define_name(name)
+  count = read_outlets(outlets)
+    else fail BadEntry { message: "the outlets must be a whole number, 2 or more" }
+  @splitters.push(Splitter {
+    name,
+    outlets: count,
+    loss: read(loss, "the loss"),
+    above: read(above, "the flow"),
+  })
+}
+
+fn read_outlets(text: Str) -> Outlets? { Outlets.of(try text.to_int()) }
+
+// A second entry would silently override the first, or be ignored.
+fn Draft.define(edit self, what: Str) {
+  if @defined.has(what) { fail BadEntry { message: "{what} is given twice" } }
+  @defined.add(what)
+}
+
+// Splitters and nozzles share their names, and a layout has to be able to spell each one.
+fn Draft.define_name(edit self, name: Str) {
+  chars = name.char_list()
+  if not unicode.is_letter(chars[0]) or not chars.all(tables.is_name_char) {
+    fail BadEntry { message: "a name is a letter, and then letters, digits or any of _ - / ." }
+  }
+
+  key = tables.name_key(name)
+  if key is "up" | "down" {
+    fail BadEntry { message: "'{name}' already means a height change" }
+  }
+
+  @define("the name '{key}'")
+}
+
+fn Draft.finish(self) -> Tables {
+  Tables {
+    units: @units else fail missing(:units),
+    friction: @friction else fail missing(:friction),
+    pressure_per_height: @pressure_per_height else fail missing(:height),
+    rounding: @rounding else fail missing(:round),
+    hoses: if @hoses.is_empty() { fail missing(:hose) } else { @hoses },
+    splitters: @splitters,
+    nozzles: if @nozzles.is_empty() { fail missing(:nozzle) } else { @nozzles },
+  }
+}
+
+fn missing(entry: Entry) -> BadTables { BadTables { message: "a line is missing: {entry.form}" } }
