@@ -1,0 +1,144 @@
+// Reads the one-line shorthand for a layout.
+//
+//     lines = line { "," line }
+//     line  = { step } ( NOZZLE | SPLITTER "(" lines ")" )
+//     step  = LENGTH "x" DIAMETER | ( "up" | "+" | "down" | "-" ) HEIGHT
+import scan { ParseError, Scanner }
+import ./amounts { Positive, show }
+import ./layout { End, Hose, Line, Lines, Step }
+import ./tables { Splitter, Tables, is_name_char, name_key }
+
+// No real layout comes near this. It keeps a runaway line from overflowing the stack.
+pub const max_nesting = 100
+
+pub fn parse(text: Str, tables: Tables) -> Lines {
+  var input = scan.new(text)
+  lines = parse_lines(edit input, tables, 0)
+  if peek(edit input) is not none { fail input.error("expected ',' or the end of the layout") }
+  lines
+}
+
+fn parse_lines(edit input: Scanner, tables: Tables, depth: Int) -> Lines {
+  var lines: Lines = [parse_line(edit input, tables, depth)]
+  while eat(edit input, ",") { lines.push(parse_line(edit input, tables, depth)) }
+  lines
+}
+
+fn parse_line(edit input: Scanner, tables: Tables, depth: Int) -> Line {
+  var steps = List<Step>()
+  while parse_step(edit input, tables) is some(step) { steps.push(step) }
+  Line { steps, end: parse_end(edit input, tables, depth) }
+}
+
+// Returns none, and consumes only spaces, if what comes next isn't a step.
+fn parse_step(edit input: Scanner, tables: Tables) -> Step? {
+  if peek(edit input) is some('0'..='9' | '.') { return :hose(parse_hose(edit input, tables)) }
+  if eat(edit input, "+") or eat_keyword(edit input, "up") { return :up(parse_height(edit input)) }
+  if eat(edit input, "-") or eat_keyword(edit input, "down") {
+    return :down(parse_height(edit input))
+  }
+
+  none
+}
+
+fn parse_height(edit input: Scanner) -> Positive {
+  height = parse_number(edit input, "the height")
+  expect_word_end(input)
+  height
+}
+
+fn parse_hose(edit input: Scanner, tables: Tables) -> Hose {
+  start = input.offset()
+  length = parse_number(edit input, "the length")
+  if not (eat(edit input, "x") or eat(edit input, "X") or eat(edit input, "×")) {
+    fail input.error("expected 'x' and a diameter after the length")
+  }
+
+  diameter_start = next_offset(edit input)
+  diameter = parse_number(edit input, "the diameter")
+  expect_word_end(input)
+
+  units = tables.units
+  kind = "{show(diameter)} {units.diameter} hose"
+  size = tables.hoses.first_where(each => each.diameter == diameter) else {
+    known = tables.hoses.map(each => show(each.diameter)).join(", ")
+    fail input.error_at(diameter_start, "the tables have no {kind}, only {known}")
+  }
+
+  Hose.of(size, length) else {
+    sections = "{show(size.section)} {units.length} sections of {kind}"
+    fail input.error_at(start, "{show(length)} {units.length} isn't a whole number of {sections}")
+  }
+}
+
+fn parse_end(edit input: Scanner, tables: Tables, depth: Int) -> End {
+  start = next_offset(edit input)
+  name = input.eat_chars_while(is_name_char)
+  if name.is_empty() {
+    fail input.error("expected a hose, a height change, a splitter or a nozzle")
+  }
+
+  key = name_key(name)
+  if tables.nozzles.first_where(each => name_key(each.name) == key) is some(nozzle) {
+    return :nozzle(nozzle)
+  }
+
+  splitter = tables.splitters.first_where(each => name_key(each.name) == key) else {
+    known = tables.splitters.map(each => each.name) + tables.nozzles.map(each => each.name)
+    fail input.error_at(start, "the tables have no '{name}', only {known.join(", ")}")
+  }
+
+  if depth == max_nesting {
+    fail input.error_at(start, "splitters can't be nested more than {max_nesting} deep")
+  }
+
+  if not eat(edit input, "(") {
+    fail input.error("expected '(' and the lines that leave {name}")
+  }
+
+  lines = parse_lines(edit input, tables, depth + 1)
+  if not eat(edit input, ")") { fail input.error("expected ',' or ')'") }
+  if lines.size > splitter.outlets {
+    fail input.error_at(start, "{name} has {splitter.outlets} outlets, but {lines.size} lines")
+  }
+
+  :splitter(splitter, lines)
+}
+
+fn parse_number(edit input: Scanner, what: Str) -> Positive {
+  start = next_offset(edit input)
+  digits = input.eat_while(amounts.number_chars)
+  if digits.is_empty() { fail input.error("expected {what}") }
+  amounts.read_positive(digits, what) catch e { fail input.error_at(start, e.message) }
+}
+
+// Without this, the diameter in 100x2-1/2 would be read as 2, and then a fall of 1.
+fn expect_word_end(input: Scanner) {
+  if input.peek() is some(char) and (is_name_char(char) or char == '+') {
+    fail input.error("expected a space here: a number has only digits and a point, and no unit")
+  }
+}
+
+// The helpers below skip Unicode's spaces too, which a line pasted from a handout may have.
+fn next_offset(edit input: Scanner) -> Size {
+  _ = input.eat_chars_while(char => char.is_space())
+  input.offset()
+}
+
+fn peek(edit input: Scanner) -> Char? {
+  _ = next_offset(edit input)
+  input.peek()
+}
+
+fn eat(edit input: Scanner, symbol: Str) -> Bool {
+  _ = next_offset(edit input)
+  input.eat(symbol)
+}
+
+fn eat_keyword(edit input: Scanner, keyword: Str) -> Bool {
+  var ahead = input
+  _ = next_offset(edit ahead)
+  if name_key(ahead.eat_chars_while(is_name_char)) != keyword { return false }
+  input = ahead
+  true
+}

@@ -1,0 +1,83 @@
+import ./samples
+
+fn us(text: Str) -> Lines { parse(text, samples.us()) }
+
+fn refusal(text: Str) -> Text {
+  _ = us(text) catch e { return "{e.column}: {e.message}" }
+  "accepted"
+}
+
+test "a line is parsed into a tree" {
+  tables = samples.us()
+  trunk = Hose.of(tables.hoses[2], 200) else panic("that's four sections")
+  attack = Hose.of(tables.hoses[1], 150) else panic("that's three sections")
+  left = Line { steps: [:hose(attack), :up(20)], end: :nozzle(tables.nozzles[1]) }
+  right = Line { steps: [:down(7.5), :hose(attack)], end: :nozzle(tables.nozzles[3]) }
+  expect us("200x2.5 wye(150x1.75 up 20 fog150, down 7.5 150x1.75 tip7/8), fog125") == [
+    Line { steps: [:hose(trunk)], end: :splitter(tables.splitters[0], [left, right]) },
+    Line { steps: [], end: :nozzle(tables.nozzles[0]) },
+  ]
+}
+
+test "there are several ways to write the same thing" {
+  expect us(" 200.0 X 2.50\tWye ( +20 FOG150 ,50×1.5\u{a0}- 5 fog125 ) ")
+    == us("200x2.5 wye(UP 20 fog150, 50x1.5 down 5 fog125)")
+}
+
+test "each length has to be whole sections of its own hose" {
+  expect refusal("175x1.75 fog150")
+    == "1: 175 ft isn't a whole number of 50 ft sections of 1.75 in hose"
+  expect refusal("150x3 150x5 fog150")
+    == "7: 150 ft isn't a whole number of 100 ft sections of 5 in hose"
+  expect refusal("25x3 25x3 fog150")
+    == "1: 25 ft isn't a whole number of 50 ft sections of 3 in hose"
+  expect refusal("50.000000001x3 fog150").contains("isn't a whole number")
+  expect refusal("0x3 fog150") == "1: the length must be more than 0"
+}
+
+test "a section needn't be a whole number of units" {
+  var tables = samples.metric()
+  tables.hoses[0].section = 15.2
+  [Line { steps: [:hose(hose)], .. }] = parse("45.6x38 fog360", tables) else panic("one hose")
+  expect hose.sections() == 3
+}
+
+test "equipment has to be in the tables" {
+  expect refusal("50x2 fog150") == "4: the tables have no 2 in hose, only 1.5, 1.75, 2.5, 3, 4, 5"
+  expect refusal("50x3 upper").starts_with("6: the tables have no 'upper', only wye, thief, ")
+}
+
+test "a splitter may have spare outlets, but not too few" {
+  expect refusal("thief(fog150)") == "accepted"
+  expect refusal("thief(fog150, fog150, fog150)") == "accepted"
+  expect refusal("50x3 wye(fog150, fog150, fog150)") == "6: wye has 2 outlets, but 3 lines"
+}
+
+test "a mistake is reported where it is" {
+  unfinished = "expected a hose, a height change, a splitter or a nozzle"
+  expect refusal("") == "1: {unfinished}"
+  expect refusal("50x3") == "5: {unfinished}"
+  expect refusal("wye()") == "5: {unfinished}"
+  expect refusal("fog150,") == "8: {unfinished}"
+  expect refusal("wye fog150") == "5: expected '(' and the lines that leave wye"
+  expect refusal("wye(fog150") == "11: expected ',' or ')'"
+  expect refusal("fog150 up 20") == "8: expected ',' or the end of the layout"
+  expect refusal("1,000x5 fog150") == "2: expected 'x' and a diameter after the length"
+  expect refusal("50x fog150") == "5: expected the diameter"
+  expect refusal("up -5 fog150") == "4: expected the height"
+  expect refusal("100x3-1/2 fog150").starts_with("6: expected a space here")
+  expect refusal("up 20ft fog150").starts_with("6: expected a space here")
+}
+
+fn nested(depth: Size) -> Text { "{"wye(".repeat(depth)}fog150{")".repeat(depth)}" }
+
+test "runaway nesting is refused" {
+  expect refusal(nested(100)) == "accepted"
+  expect refusal(nested(each(101, 20_000))) == "401: splitters can't be nested more than 100 deep"
+}
+
+test "a damaged line is read or refused, with no panic" (position: u8, junk: Text) {
+  line = "200x2.5 wye(150x1.75 up 20 fog150, -5 50x1.5 tip7/8)"
+  index = Int(position) % line.size
+  _ = refusal("{line[..index]}{junk}{line[index + 1..]}")
+}
