@@ -28,3 +28,18 @@ pub fn Hose.sections(self) -> Int {
 
   @length.units / @size.section.units
 }
+
+// Returns the one step that two in a row amount to, if they're hose of one size, or both go up, or
+// both go down. A climb and then a fall stay apart, since the water still has to reach the crest.
+pub fn Step.joined(self, next: Step) -> Step? {
+  match (self, next) {
+    (:hose(a), :hose(b)) if a.size == b.size => {
+      hose = Hose.of(a.size, amounts.add(a.length, b.length))
+        else panic("whole sections add up to whole sections")
+      :hose(hose)
+    }
+    (:up(a), :up(b)) => :up(amounts.add(a, b))
+    (:down(a), :down(b)) => :down(amounts.add(a, b))
+    else => none
+  }
+}

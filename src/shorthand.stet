@@ -1,4 +1,4 @@
-// Reads the one-line shorthand for a layout.
+// Reads and writes the one-line shorthand for a layout.
 //
 //     lines = line { "," line }
 //     line  = { step } ( NOZZLE | SPLITTER "(" lines ")" )
@@ -18,6 +18,24 @@ pub fn parse(text: Str, tables: Tables) -> Lines {
   lines
 }
 
+// Writes the normalized line, which `parse` reads as the same layout.
+pub fn normalized(lines: [Line]) -> Text { lines.map(normalized_line).join(", ") }
+
+fn normalized_line(line: Line) -> Text {
+  var words = line.steps.map(step => match step {
+    :hose(hose) => "{show(hose.length)}x{show(hose.size.diameter)}"
+    :up(height) => "up {show(height)}"
+    :down(height) => "down {show(height)}"
+  })
+
+  words.push(match line.end {
+    :nozzle(nozzle) => nozzle.name
+    :splitter(splitter, lines) => "{splitter.name}({normalized(lines)})"
+  })
+
+  words.join(" ")
+}
+
 fn parse_lines(edit input: Scanner, tables: Tables, depth: Int) -> Lines {
   var lines: Lines = [parse_line(edit input, tables, depth)]
   while eat(edit input, ",") { lines.push(parse_line(edit input, tables, depth)) }
@@ -26,8 +44,17 @@ fn parse_lines(edit input: Scanner, tables: Tables, depth: Int) -> Lines {
 
 fn parse_line(edit input: Scanner, tables: Tables, depth: Int) -> Line {
   var steps = List<Step>()
-  while parse_step(edit input, tables) is some(step) { steps.push(step) }
+  while parse_step(edit input, tables) is some(step) { add_step(edit steps, step) }
   Line { steps, end: parse_end(edit input, tables, depth) }
+}
+
+// Joins a step to a like one before it, so that 100x3 100x3 is rounded just as 200x3 is.
+fn add_step(edit steps: List<Step>, step: Step) {
+  if steps.last() is some(last) and last.joined(step) is some(both) {
+    steps[steps.size - 1] = both
+  } else {
+    steps.push(step)
+  }
 }
 
 // Returns none, and consumes only spaces, if what comes next isn't a step.

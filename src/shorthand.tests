@@ -1,9 +1,10 @@
 import ./samples
+import ./sketches { Sketch }
 
 fn us(text: Str) -> Lines { parse(text, samples.us()) }
 
 fn refusal(text: Str) -> Text {
-  _ = us(text) catch e { return "{e.column}: {e.message}" }
+  _ = us(text) catch ParseError(e) { return "{e.column}: {e.message}" }
   "accepted"
 }
 
@@ -80,4 +81,16 @@ test "a damaged line is read or refused, with no panic" (position: u8, junk: Tex
   line = "200x2.5 wye(150x1.75 up 20 fog150, -5 50x1.5 tip7/8)"
   index = Int(position) % line.size
   _ = refusal("{line[..index]}{junk}{line[index + 1..]}")
+}
+
+test "the normalized line has one spelling, and joins like steps" {
+  expect normalized(us("100.0 X 2.50 100x2.5 WYE(+5 +15 FOG150,50x3 50x1.5 -5 +5 tip7/8),fog125"))
+    == "200x2.5 wye(up 20 fog150, 50x3 50x1.5 down 5 up 5 tip7/8), fog125"
+  expect normalized(us("-1 -2.5 fog150")) == "down 3.5 fog150"
+  expect us("+9000000000 +9000000000 fog150") fails amounts.TooLarge {}
+}
+
+test "the normalized line reads back as the same layout" (sketch: Sketch) {
+  lines = us(sketch.shorthand())
+  expect us(normalized(lines)) == lines
 }
