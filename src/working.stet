@@ -22,7 +22,11 @@ pub data WorkedStep { step: Step, loss: Amount }
 pub type WorkedEnd = nozzle(Nozzle) | splitter(Splitter, loss: NonNegative, Supply)
 
 // The pressure that a valve at the start of one of the lines has to take off.
-pub fn Supply.throttle(self, line: WorkedLine) -> Amount { subtract(@pressure, line.need) }
+pub fn Supply.throttle(self, line: WorkedLine) -> Amount {
+  claim if succeeds { result == @pressure - line.need }
+
+  subtract(@pressure, line.need)
+}
 
 pub fn work(lines: Lines, tables: Tables) -> Supply {
   claim if succeeds { is_worked(result, lines, tables) }
