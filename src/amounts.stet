@@ -35,6 +35,15 @@ pub fn read_positive(text: Str, what: Str) -> Positive {
 // Writes the shortest form, such as 2.5.
 pub fn show(amount: Amount) -> Text { amount.text().without_trailing_zeros() }
 
+// Writes every digit, and adds zeros to have at least as many decimal places as `pattern`.
+pub fn show_like(amount: Amount, pattern: Amount) -> Text {
+  wanted = max(places_used(amount), places_used(pattern))
+  text = amount.text()
+  text[..text.size - (places - wanted)].trim_suffix(".")
+}
+
+fn places_used(amount: Amount) -> Size { show(amount).cut('.').1?.size else 0 }
+
 pub fn add(a: Amount, b: Amount) -> Amount { a.checked_add(b) else fail TooLarge {} }
 
 pub fn subtract(a: Amount, b: Amount) -> Amount { a.checked_sub(b) else fail TooLarge {} }

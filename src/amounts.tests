@@ -6,6 +6,13 @@ test "a number is read exactly, and shown in its shortest form" {
   expect show(read("0.000000001", "it")) == "0.000000001"
 }
 
+test "zeros are added to match a pattern, but no digit is dropped" {
+  expect show_like(100, 0.1) == "100.0"
+  expect show_like(-0.5, 0.05) == "-0.50"
+  expect show_like(3.45, 0.1) == "3.45"
+  expect show_like(700, 5) == "700"
+}
+
 test "what's shown reads back" (amount: NonNegative) { expect read(show(amount), "it") == amount }
 
 test "only digits and a point make a number" {

@@ -1,8 +1,196 @@
 // The exercise as it's printed.
+import unicode
+import ./amounts { Amount, show }
+import ./answer { Answer, Branch }
 import ./layout { Lines }
 import ./shorthand
 import ./tables { Tables }
+import ./working { Supply, WorkedLine, WorkedStep }
 
-pub fn exercise(lines: Lines, _tables: Tables) -> Text {
-  "LAYOUT\n  {shorthand.normalized(lines)}\n"
+pub fn exercise(lines: Lines, tables: Tables) -> Text {
+  solved = answer.solve(lines, tables)
+  listed = list_lines(solved.pump, [], "pump")
+  [
+    section("LAYOUT", shorthand.normalized(lines)),
+    section("STEP 1. Add up the nozzles beyond each line", flows(solved.pump, listed, tables)),
+    section("STEP 2. Find the pressure lost in each line", line_losses(listed, tables)),
+    section("STEP 3. Add up each branch, from the pump to its nozzle", demands(solved, tables)),
+    section("ANSWER", settings(solved, listed, tables)),
+  ].join("\n")
 }
+
+// A line, with its place in the layout. `source` names the pump or the splitter that it leaves.
+type ListedLine { label: Text, source: Text, throttle: Amount, line: read WorkedLine }
+
+// Lists the lines in the order that they were written.
+fn list_lines(supply: Supply, route: [Int], source: Str) -> List<ListedLine> {
+  var listed = List<ListedLine>()
+  for index, line in supply.lines {
+    own_route = (copy route) + [index + 1]
+    listed.push(ListedLine {
+      label: label(own_route),
+      source: copy source,
+      throttle: supply.throttle(line),
+      line,
+    })
+
+    if line.end is :splitter(splitter, _, beyond) {
+      listed.append(list_lines(beyond, own_route, splitter.name))
+    }
+  }
+
+  listed
+}
+
+// L1.2 is the second line from the splitter at the end of the pump's first line.
+fn label(route: [Int]) -> Text { "L{route.map(number => "{number}").join(".")}" }
+
+fn flows(pump: Supply, listed: [ListedLine], tables: Tables) -> Text {
+  var rows = List<List<Text>>()
+  for each in listed {
+    rows.push(match each.line.end {
+      :nozzle(nozzle) => [
+        each.label,
+        "{each.source} to {nozzle.name}",
+        flow_text(each.line.flow, tables),
+      ]
+      :splitter(splitter, _, beyond) => [
+        each.label,
+        "{each.source} to {splitter.name}",
+        flow_sum(beyond, tables),
+      ]
+    })
+  }
+
+  if pump.lines.size > 1 { rows.push(["Pump", "all lines", flow_sum(pump, tables)]) }
+  unicode.format_table(rows, [])
+}
+
+fn flow_sum(supply: Supply, tables: Tables) -> Text {
+  total = flow_text(supply.flow, tables)
+  if supply.lines.size == 1 { return total }
+  "{supply.lines.map(line => show(line.flow)).join(" + ")} = {total}"
+}
+
+fn line_losses(listed: [ListedLine], tables: Tables) -> Text {
+  var rows = List<List<Text>>()
+  for each in listed {
+    for index, (part, sum, loss) in loss_rows(each.line, tables) {
+      rows.push([if index == 0 { each.label } else { "" }, part, sum, pressure_text(loss, tables)])
+    }
+  }
+
+  length = "{show(tables.friction.length)} {tables.units.length}"
+  flow = flow_text(tables.friction.flow, tables)
+  """
+    Friction loss = coefficient x (length / {length}) x (flow / {flow})^2
+    Friction and height are rounded to the nearest {pressure_text(tables.rounding, tables)}.
+
+    {unicode.format_table(rows, [:left, :left, :left, :right])}
+    """
+}
+
+// Each row has a part of the line, how its loss is found, and that loss.
+fn loss_rows(line: WorkedLine, tables: Tables) -> List<(Text, Text, Amount)> {
+  var rows = line.steps.map(step => step_row(step, line.flow, tables))
+  if line.end is :splitter(splitter, loss, _) {
+    comparison = if line.flow > splitter.above { "is over" } else { "isn't over" }
+    reason = if splitter.above == 0 {
+      "from the tables"
+    } else {
+      "{show(line.flow)} {comparison} {flow_text(splitter.above, tables)}"
+    }
+
+    rows.push((splitter.name, reason, loss))
+  }
+
+  if rows.size != 1 {
+    rows.push((if rows.is_empty() { "no hose" } else { "total" }, "", line.loss))
+  }
+
+  rows
+}
+
+fn step_row(worked: WorkedStep, flow: Amount, tables: Tables) -> (Text, Text, Amount) {
+  units = tables.units
+  per_height = show(tables.pressure_per_height)
+  match worked.step {
+    :hose(hose) => {
+      length_factor = "({show(hose.length)}/{show(tables.friction.length)})"
+      flow_factor = "({show(flow)}/{show(tables.friction.flow)})^2"
+      part =
+        "{show(hose.length)} {units.length} of {show(hose.size.diameter)} {units.diameter} hose"
+      (part, "{show(hose.size.coefficient)} x {length_factor} x {flow_factor}", worked.loss)
+    }
+    :up(height) =>
+      ("up {show(height)} {units.length}", "{per_height} x {show(height)}", worked.loss)
+    :down(height) =>
+      ("down {show(height)} {units.length}", "{per_height} x -{show(height)}", worked.loss)
+  }
+}
+
+fn demands(solved: Answer, tables: Tables) -> Text {
+  var rows: List<List<Text>> = [["Branch", "Nozzle", "Nozzle + line losses", "Demand", "Excess"]]
+  for branch in solved.branches {
+    rows.push([
+      label(branch.route),
+      branch.nozzle.name,
+      demand_sum(branch, tables),
+      pressure_text(branch.demand, tables),
+      pressure_text(branch.excess, tables),
+    ])
+  }
+
+  unicode.format_table(rows, [:left, :left, :left, :right, :right])
+}
+
+fn demand_sum(branch: Branch, tables: Tables) -> Text {
+  var sum = figure(branch.nozzle.pressure, tables)
+  for loss in branch.losses {
+    sum.add(" {if loss < 0 { "-" } else { "+" }} {figure(loss, tables).trim_prefix("-")}")
+  }
+
+  sum
+}
+
+// Says how to set the pump and each valve.
+fn settings(solved: Answer, listed: [ListedLine], tables: Tables) -> Text {
+  pump = solved.pump
+  var text = "Pump pressure: {pressure_text(pump.pressure, tables)}"
+  text.add(" at {flow_text(pump.flow, tables)}\n")
+  for branch in solved.branches {
+    if branch.excess == 0 {
+      text.add("Branch {label(branch.route)} ({branch.nozzle.name}) sets the pressure.\n")
+    }
+  }
+
+  for each in listed {
+    if each.throttle == 0 { continue }
+    text.add("Throttle {each.label} at the {each.source} by {pressure_text(each.throttle, tables)}")
+    text.add(", down to {pressure_text(each.line.need, tables)}.\n")
+  }
+
+  if listed.all(each => each.throttle == 0) { text.add("Nothing needs throttling.\n") }
+
+  for each in listed {
+    if each.line.is_ever_below_zero() {
+      text.add("Caution: {each.label} works out below zero pressure ahead of a fall")
+      text.add(", where real hose would collapse.\n")
+    }
+  }
+
+  text
+}
+
+fn section(title: Str, body: Str) -> Text {
+  indented = body.trim_end().lines().map(line => if line.is_empty() { "\n" } else { "  {line}\n" })
+  "{title}\n{indented.join("")}"
+}
+
+fn flow_text(flow: Amount, tables: Tables) -> Text { "{show(flow)} {tables.units.flow}" }
+
+fn pressure_text(pressure: Amount, tables: Tables) -> Text {
+  "{figure(pressure, tables)} {tables.units.pressure}"
+}
+
+fn figure(pressure: Amount, tables: Tables) -> Text { amounts.show_like(pressure, tables.rounding) }
