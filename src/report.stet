@@ -2,9 +2,10 @@
 import unicode
 import ./amounts { Amount, show }
 import ./answer { Answer, Branch }
+import ./equipment
 import ./layout { Lines }
 import ./shorthand
-import ./tables { Tables }
+import ./tables { HoseSize, Tables }
 import ./working { Supply, WorkedLine, WorkedStep }
 
 pub fn exercise(lines: Lines, tables: Tables) -> Text {
@@ -12,11 +13,31 @@ pub fn exercise(lines: Lines, tables: Tables) -> Text {
   listed = list_lines(solved.pump, [], "pump")
   [
     section("LAYOUT", shorthand.normalized(lines)),
+    section("EQUIPMENT", equipment_list(lines, tables)),
     section("STEP 1. Add up the nozzles beyond each line", flows(solved.pump, listed, tables)),
     section("STEP 2. Find the pressure lost in each line", line_losses(listed, tables)),
     section("STEP 3. Add up each branch, from the pump to its nozzle", demands(solved, tables)),
     section("ANSWER", settings(solved, listed, tables)),
   ].join("\n")
+}
+
+fn equipment_list(lines: Lines, tables: Tables) -> Text {
+  var rows = List<List<Text>>()
+  for (item, count) in equipment.list(lines, tables) {
+    (name, detail) = match item {
+      :section(size) =>
+        (hose_name(size, tables), "{show(size.section)} {tables.units.length} section")
+      :splitter(splitter) => ("{splitter.name} splitter", "{splitter.outlets} outlets")
+      :nozzle(nozzle) => (
+        "{nozzle.name} nozzle",
+        "{flow_text(nozzle.flow, tables)} at {show(nozzle.pressure)} {tables.units.pressure}",
+      )
+    }
+
+    rows.push(["{count} x", "{name} ({detail})"])
+  }
+
+  unicode.format_table(rows, [:right])
 }
 
 // A line, with its place in the layout. `source` names the pump or the splitter that it leaves.
@@ -118,8 +139,7 @@ fn step_row(worked: WorkedStep, flow: Amount, tables: Tables) -> (Text, Text, Am
     :hose(hose) => {
       length_factor = "({show(hose.length)}/{show(tables.friction.length)})"
       flow_factor = "({show(flow)}/{show(tables.friction.flow)})^2"
-      part =
-        "{show(hose.length)} {units.length} of {show(hose.size.diameter)} {units.diameter} hose"
+      part = "{show(hose.length)} {units.length} of {hose_name(hose.size, tables)}"
       (part, "{show(hose.size.coefficient)} x {length_factor} x {flow_factor}", worked.loss)
     }
     :up(height) =>
@@ -185,6 +205,10 @@ fn settings(solved: Answer, listed: [ListedLine], tables: Tables) -> Text {
 fn section(title: Str, body: Str) -> Text {
   indented = body.trim_end().lines().map(line => if line.is_empty() { "\n" } else { "  {line}\n" })
   "{title}\n{indented.join("")}"
+}
+
+fn hose_name(size: HoseSize, tables: Tables) -> Text {
+  "{show(size.diameter)} {tables.units.diameter} hose"
 }
 
 fn flow_text(flow: Amount, tables: Tables) -> Text { "{show(flow)} {tables.units.flow}" }

@@ -1,6 +1,16 @@
 LAYOUT
   200x3 wye(150x1.75 fog150, 100x2.5 up 20 wye(100x1.5 down 40 fog125, tip7/8)), 200x1.75 fog150
 
+EQUIPMENT
+  2 x  1.5 in hose (50 ft section)
+  7 x  1.75 in hose (50 ft section)
+  2 x  2.5 in hose (50 ft section)
+  4 x  3 in hose (50 ft section)
+  2 x  wye splitter (2 outlets)
+  1 x  fog125 nozzle (125 gpm at 100 psi)
+  2 x  fog150 nozzle (150 gpm at 100 psi)
+  1 x  tip7/8 nozzle (160 gpm at 50 psi)
+
 STEP 1. Add up the nozzles beyond each line
   L1      pump to wye     150 + 285 = 435 gpm
   L1.1    wye to fog150   150 gpm

@@ -1,0 +1,66 @@
+// What it takes to build a layout.
+import ./layout { Line, Step }
+import ./tables { HoseSize, Nozzle, Splitter, Tables }
+
+// `:section` is one section of hose.
+pub type Item = section(HoseSize) | splitter(Splitter) | nozzle(Nozzle)
+
+// Returns each item that the layout uses and its count, in the order of the tables.
+pub fn list(lines: [Line], tables: Tables) -> List<(Item, i128)> {
+  items = tables.hoses.map(size => Item.section(size))
+    + tables.splitters.map(splitter => Item.splitter(splitter))
+    + tables.nozzles.map(nozzle => Item.nozzle(nozzle))
+  items.map(item => (item, count(item, lines))).filter(((_, number)) => number > 0)
+}
+
+// The count is an i128, since each of many hoses may have as many sections as an Int holds.
+pub fn count(item: Item, lines: [Line]) -> i128 {
+  claim result == lines.sum(line => used_in(item, line))
+
+  var total: i128 = 0
+  for at, line in lines {
+    invariant total == lines[..at].sum(each => used_in(item, each))
+
+    total += count_in_line(item, line)
+  }
+
+  total
+}
+
+fn count_in_line(item: Item, line: Line) -> i128 {
+  claim result == used_in(item, line)
+
+  var total: i128 = 0
+  for at, step in line.steps {
+    invariant total == line.steps[..at].sum(each => sections_in(item, each))
+
+    if step is :hose(hose) and item == :section(hose.size) { total += hose.sections() }
+  }
+
+  match line.end {
+    :nozzle(nozzle) => if item == :nozzle(nozzle) { total += 1 }
+    :splitter(splitter, lines) => {
+      if item == :splitter(splitter) { total += 1 }
+      total += count(item, lines)
+    }
+  }
+
+  total
+}
+
+// How many of `item` are in a line, and beyond it.
+spec fn used_in(item: Item, line: Line) -> Int {
+  line.steps.sum(step => sections_in(item, step)) + match line.end {
+    :nozzle(nozzle) => if item is :nozzle(wanted) and wanted == nozzle { 1 } else { 0 }
+    :splitter(splitter, lines) => lines.sum(each => used_in(item, each))
+      + if item is :splitter(wanted) and wanted == splitter { 1 } else { 0 }
+  }
+}
+
+spec fn sections_in(item: Item, step: Step) -> Int {
+  if item is :section(size) and step is :hose(hose) and hose.size == size {
+    hose.length.units / size.section.units
+  } else {
+    0
+  }
+}
