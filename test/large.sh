@@ -1,0 +1,30 @@
+#!/bin/sh
+# Runs layouts that are about as long as one argument can be: wide, long, and nested to the limit.
+set -eu
+
+cat > tables <<'END'
+units length ft diameter in flow gpm pressure psi
+friction length 100 flow 100
+height 0.5
+round 0.1
+hose 2 coefficient 8 section 50
+splitter y outlets 100000 loss 1
+nozzle n flow 100 pressure 50
+END
+
+repeat() { awk -v count="$1" -v text="$2" 'BEGIN { while (count-- > 0) printf "%s", text }'; }
+
+expect_pump() {
+  "$PROGRAM" --tables tables "$1" > out
+  grep -qxF "  Pump pressure: $2" out || { echo "expected $2, but got:"; grep 'Pump p' out; exit 1; }
+}
+
+expect_pump "$(repeat 17999 '50x2 n,')50x2 n" '54.0 psi at 1800000 gpm'
+expect_pump "$(repeat 15000 '50x2 +1 ')n" '67550.0 psi at 100 gpm'
+expect_pump "$(repeat 100 'y(')$(repeat 17999 '50x2 n,')50x2 n$(repeat 100 ')')" \
+  '154.0 psi at 1800000 gpm'
+
+code=0
+"$PROGRAM" --tables tables "$(repeat 60000 'y(')" > out 2> err || code=$?
+test "$code" = 1
+grep -qF "nested more than 100 deep" err
