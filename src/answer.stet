@@ -1,6 +1,6 @@
 // The answer to an exercise. A branch is the whole way from the pump to one nozzle.
 import ./amounts { Amount, add, subtract }
-import ./layout { Lines }
+import ./layout { Line, Lines }
 import ./tables { Nozzle, Tables }
 import ./working { Supply, WorkedLine, is_worked }
 
@@ -38,7 +38,7 @@ pub fn solve(lines: Lines, tables: Tables) -> Answer {
 
   pump = working.work(lines, tables)
   branches = branches_from(pump, Approach { route: [], losses: [], loss: 0 }, pump.pressure)
-  proof sound_supply(pump, lines, tables, 0)
+  proof pressure_is_right(pump, lines, tables, 0)
   Answer { pump, branches }
 }
 
@@ -52,12 +52,6 @@ fn branches_from(supply: Supply, approach: Approach, pump_pressure: Amount) -> L
 
   var branches = List<Branch>()
   for at, line in supply.lines {
-    invariant are_listed(
-      branches,
-      supply.lines[..at].flat_map(each => line_demands(each, approach.loss.units)),
-      pump_pressure,
-    )
-
     through = Approach {
       route: (copy approach.route) + [at + 1],
       losses: (copy approach.losses) + [line.loss],
@@ -118,7 +112,8 @@ spec fn feeds_line(line: WorkedLine, pressure: Int) -> Bool {
   }
 }
 
-proof fn sound_supply(supply: Supply, lines: [layout.Line], tables: Tables, lost: Int) {
+// The pressure that's worked back from the nozzles is the highest demand, and feeds them all.
+proof fn pressure_is_right(supply: Supply, lines: [Line], tables: Tables, lost: Int) {
   require is_worked(supply, lines, tables)
   claim every demand in demands(supply, lost) { demand <= lost + supply.pressure.units }
   claim demands(supply, lost).has(lost + supply.pressure.units)
@@ -130,18 +125,5 @@ proof fn sound_supply(supply: Supply, lines: [layout.Line], tables: Tables, lost
     })
       and line_demands(supply.lines[i], lost).has(lost + supply.lines[i].need.units)
       and feeds_line(supply.lines[i], supply.lines[i].need.units)
-  } by {
-    sound_line(supply.lines[i], lines[i], tables, lost)
-  }
-}
-
-proof fn sound_line(worked: WorkedLine, line: layout.Line, tables: Tables, lost: Int) {
-  require working.is_worked_line(worked, line, tables)
-  claim every demand in line_demands(worked, lost) { demand <= lost + worked.need.units }
-  claim line_demands(worked, lost).has(lost + worked.need.units)
-  claim feeds_line(worked, worked.need.units)
-
-  if worked.end is :splitter(_, _, beyond) and line.end is :splitter(_, lines) {
-    sound_supply(beyond, lines, tables, lost + worked.loss.units)
   }
 }

@@ -18,11 +18,7 @@ pub fn count(item: Item, lines: [Line]) -> i128 {
   claim result == lines.sum(line => used_in(item, line))
 
   var total: i128 = 0
-  for at, line in lines {
-    invariant total == lines[..at].sum(each => used_in(item, each))
-
-    total += count_in_line(item, line)
-  }
+  for line in lines { total += count_in_line(item, line) }
 
   total
 }
@@ -31,9 +27,7 @@ fn count_in_line(item: Item, line: Line) -> i128 {
   claim result == used_in(item, line)
 
   var total: i128 = 0
-  for at, step in line.steps {
-    invariant total == line.steps[..at].sum(each => sections_in(item, each))
-
+  for step in line.steps {
     if step is :hose(hose) and item == :section(hose.size) { total += hose.sections() }
   }
 

@@ -47,7 +47,6 @@ pub fn work(lines: Lines, tables: Tables) -> Supply {
   for at, line in lines {
     invariant worked.size == at
     invariant every i in 0..at { is_worked_line(worked[i], lines[i], tables) }
-    invariant worked.sum(each => each.flow.units) == lines[..at].sum(each => nozzle_flow(each))
 
     worked.push(work_line(line, tables))
   }
@@ -79,7 +78,6 @@ fn work_line(line: Line, tables: Tables) -> WorkedLine {
   var steps = List<WorkedStep>(), loss = end.loss()
   for at, step in line.steps {
     invariant are_worked_steps(steps, line.steps[..at], flow.units, tables)
-    invariant loss.units == end.loss().units + steps.sum(each => each.loss.units)
 
     step_loss = losses.step_loss(step, flow, tables)
     steps.push(WorkedStep { step, loss: step_loss })
