@@ -18,3 +18,18 @@
 5. A length that isn't a whole number of sections is refused, and never rounded.
 6. The equipment list is just what it takes to build the layout.
 7. The normalized line describes the same layout, and so gives the same exercise.
+
+## Other rules
+- There are no built-in tables, and no table entry has a default or can be given twice.
+- A number has at most 9 decimal places. A number or a result above about 9.2 billion is refused.
+- Lengths, heights, diameters, flows and nozzle pressures have to be more than 0.
+- A half step of friction or height rounds away from zero. Nozzle pressures and splitter losses are
+  used as the tables give them, unrounded.
+- Each length is checked for whole sections as it's written, so `25x3 25x3` is refused. Then hoses of
+  one size in a row are joined, as are climbs in a row and falls in a row. Nothing is reordered.
+- A splitter may have fewer lines than outlets, but not more. Splitters nest at most 100 deep.
+- A line may have no hose, and may climb further than its hose is long, as with a standpipe.
+- If branches tie, they all set the pressure.
+- An excess that several branches share is throttled once, on the line that feeds them all.
+- A name starts with a letter, goes on with letters, digits or `_ - / .`, and isn't `up` or `down`.
+- Several layout arguments are joined with spaces into one layout.
