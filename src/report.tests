@@ -1,4 +1,7 @@
+import scan
+import ./academies
 import ./samples
+import ./tables_file
 
 const nested =
   "200x3 wye(150x1.75 fog150, 100x2.5 +20 wye(100x1.5 -40 fog125, tip7/8)), 200x1.75 fog150"
@@ -55,4 +58,30 @@ test "a pressure below zero gets a caution, at the pump or on a crest" {
   expect answer_lines("up 300 down 220 fog150").has(caution)
   expect answer_lines("up 300 wye(down 220 fog150)").has(caution)
   expect not answer_lines("up 300 down 200 fog150").has(caution)
+}
+
+test "with any academy's tables, the normalized line gives the same exercise" (seed: u64) {
+  for lesson in academies.lessons(seed) {
+    tables = tables_file.parse(lesson.tables_text())
+    page = printed(lesson.layout_text(), tables)
+    normalized = page.lines()[1]
+    expect shorthand.parse(normalized, tables) == shorthand.parse(lesson.layout_text(), tables)
+    expect printed(normalized, tables) == page
+  }
+}
+
+test "a length that's a little off whole sections is refused by any academy" (seed: u64) {
+  for lesson in academies.lessons(seed) {
+    tables = tables_file.parse(lesson.tables_text())
+    row = lesson.academy.hoses[0]
+    for length in [row.section / 2, row.section - 1, 3 * row.section + 1] {
+      hose = "{academies.number(length)}x{academies.number(row.diameter)}"
+      _ = printed("{hose} {lesson.layout_text()}", tables) catch scan.ParseError(e) {
+        expect e.message.contains("isn't a whole number")
+        continue
+      }
+
+      panic("{hose} was accepted")
+    }
+  }
 }

@@ -1,0 +1,168 @@
+// Generated academies, each with its own tables and a layout that uses them. Every figure is a
+// whole number of thousandths, so that a model can work with it and share nothing with the program.
+import random
+
+pub data Academy {
+  length_unit: Text,
+  diameter_unit: Text,
+  flow_unit: Text,
+  pressure_unit: Text,
+  basis_length: Int,
+  basis_flow: Int,
+  per_height: Int,
+  rounding: Int,
+  hoses: List<HoseRow>,
+  splitters: List<SplitterRow>,
+  nozzles: List<NozzleRow>,
+}
+
+pub data HoseRow { diameter: Int, coefficient: Int, section: Int }
+pub data SplitterRow { name: Text, outlets: Int, loss: Int, above: Int }
+pub data NozzleRow { name: Text, flow: Int, pressure: Int }
+
+// One line of a layout, as an instructor might write it, with all that's beyond it.
+pub data Lay { parts: List<Part>, end: LayEnd }
+pub type Part = hose(HoseRow, sections: Int) | up(Int) | down(Int)
+pub type LayEnd = nozzle(NozzleRow) | splitter(SplitterRow, List<Lay>)
+
+pub data Lesson { academy: Academy, lays: List<Lay> }
+
+// A test makes many lessons from its seed, since one is quick, and most have no tie or near tie.
+pub fn lessons(seed: u64) -> List<Lesson> {
+  var rng = random.new(seed), drawn = List<Lesson>()
+  for _ in 0..8 {
+    academy = draw_academy(edit rng)
+    drawn.push(Lesson { lays: draw_lays(edit rng, academy, 3, 3), academy })
+  }
+
+  drawn
+}
+
+fn pick<T: Copy>(edit rng: random.Rng, choices: [T]) -> T {
+  rng.choice(choices) else panic("there's a choice")
+}
+
+// Each figure has few values, so that branches tie, or nearly do, and a flow is often just at a
+// splitter's threshold. The tables are in no order, and no loss is near the program's limit.
+fn draw_academy(edit rng: random.Rng) -> Academy {
+  var hoses = List<HoseRow>(), splitters = List<SplitterRow>(), nozzles = List<NozzleRow>()
+  for diameter in [45_000, 1_750, 3_000] {
+    hoses.push(HoseRow {
+      diameter,
+      coefficient: pick(edit rng, [0, 5, 305, 2_000, 24_600]),
+      section: pick(edit rng, [500, 15_000, 15_240, 50_000]),
+    })
+  }
+
+  flow = pick(edit rng, [12_500, 50_000, 175_000])
+  for name in ["wye", "Verteiler", "y-2.5"] {
+    splitters.push(SplitterRow {
+      name: copy name,
+      outlets: pick(edit rng, [2, 3, 4, 12]),
+      loss: pick(edit rng, [0, 25, 700, 10_000]),
+      above: flow * rng.below(7),
+    })
+  }
+
+  for name in ["x", "Düse_1-1/8", "upper"] {
+    nozzles.push(NozzleRow {
+      name: copy name,
+      flow: flow * (1 + rng.below(3)),
+      pressure: pick(edit rng, [3_500, 7_000, 7_001, 7_250, 100_000]),
+    })
+  }
+
+  rng.shuffle(edit hoses)
+  rng.shuffle(edit splitters)
+  rng.shuffle(edit nozzles)
+  Academy {
+    length_unit: copy pick(edit rng, ["ft", "m", "米"]),
+    diameter_unit: copy pick(edit rng, ["in", "mm"]),
+    flow_unit: copy pick(edit rng, ["gpm", "L/min", "m³/h"]),
+    pressure_unit: copy pick(edit rng, ["psi", "kPa", "bar"]),
+    basis_length: pick(edit rng, [7_000, 30_480, 100_000]),
+    basis_flow: pick(edit rng, [100_000, 378_500, 1_000_000]),
+    per_height: pick(edit rng, [0, 98, 434, 500, 10_000]),
+    rounding: pick(edit rng, [1, 50, 100, 250, 1_000, 5_000]),
+    hoses,
+    splitters,
+    nozzles,
+  }
+}
+
+fn draw_lays(edit rng: random.Rng, academy: Academy, outlets: Int, depth: Int) -> List<Lay> {
+  var lays = List<Lay>()
+  for _ in 0..=rng.below(min(outlets, 4)) {
+    var parts = List<Part>()
+    for _ in 0..rng.below(5) {
+      height = pick(edit rng, [100, 2_500, 20_000, 120_050])
+      parts.push(match rng.below(4) {
+        0 => :up(height)
+        1 => :down(height)
+        else => :hose(pick(edit rng, academy.hoses), 1 + rng.below(4))
+      })
+    }
+
+    end: LayEnd = if depth > 0 and rng.below(5) < 2 {
+      splitter = pick(edit rng, academy.splitters)
+      :splitter(splitter, draw_lays(edit rng, academy, splitter.outlets, depth - 1))
+    } else {
+      :nozzle(pick(edit rng, academy.nozzles))
+    }
+
+    lays.push(Lay { parts, end })
+  }
+
+  lays
+}
+
+// Writes thousandths with at least `places` decimal places, and no other trailing zero.
+pub fn number(thousandths: Int, places: Int = 0) -> Text {
+  var fraction = (thousandths.abs() % 1000).zero_pad(3)
+  while fraction.size > places and fraction.ends_with("0") { _ = fraction.pop() }
+  whole = "{if thousandths < 0 { "-" } else { "" }}{thousandths.abs() / 1000}"
+  if fraction.is_empty() { whole } else { "{whole}.{fraction}" }
+}
+
+pub fn Lesson.tables_text(self) -> Text {
+  academy = @academy
+  var text = "units length {academy.length_unit} diameter {academy.diameter_unit}"
+  text.add(" flow {academy.flow_unit} pressure {academy.pressure_unit}\n")
+  text.add("friction length {number(academy.basis_length)} flow {number(academy.basis_flow)}\n")
+  text.add("height {number(academy.per_height)}\nround {number(academy.rounding)}\n")
+  for row in academy.hoses {
+    text.add("hose {number(row.diameter)} coefficient {number(row.coefficient)}")
+    text.add(" section {number(row.section)}\n")
+  }
+
+  for row in academy.splitters {
+    text.add("splitter {row.name} outlets {row.outlets} loss {number(row.loss)}")
+    text.add(if row.above == 0 { "\n" } else { " above {number(row.above)}\n" })
+  }
+
+  for row in academy.nozzles {
+    text.add("nozzle {row.name} flow {number(row.flow)} pressure {number(row.pressure)}\n")
+  }
+
+  text
+}
+
+// The layout, spelled as the normalized line wouldn't spell it.
+pub fn Lesson.layout_text(self) -> Text { written(@lays) }
+
+fn written(lays: [Lay]) -> Text {
+  lays
+    .map(lay => {
+      parts = lay.parts.map(part => match part {
+        :hose(row, sections) => "{number(sections * row.section, 1)}X{number(row.diameter, 3)} "
+        :up(height) => "+{number(height)} "
+        :down(height) => "-{number(height)} "
+      })
+
+      parts.join("") + match lay.end {
+        :nozzle(row) => row.name.upper_ascii()
+        :splitter(row, beyond) => "{row.name.lower_ascii()} ({written(beyond)})"
+      }
+    })
+    .join(",")
+}
