@@ -1,0 +1,271 @@
+// A slow, plain model of the whole page, which calls nothing in the program. The program works back
+// from the nozzles. This finds each branch's demand first, and then follows the water forward.
+import ./academies { Academy, Lay, Lesson, NozzleRow, Part, number }
+
+// The page's lines, with no blank ones and no indent, and with two spaces between columns.
+pub fn page(lesson: Lesson) -> List<Text> {
+  academy = lesson.academy
+  runs = runs_from(lesson.lays, "L", "pump", [], academy)
+  var lines: List<Text> = ["LAYOUT", normalized(lesson.lays), "EQUIPMENT"]
+  lines += equipment_rows(runs, academy)
+  lines.push("STEP 1. Add up the nozzles beyond each line")
+  lines += flow_rows(runs, lesson)
+  lines.push("STEP 2. Find the pressure lost in each line")
+  lines += friction_notes(academy) + runs.flat_map(run => loss_rows(run, academy))
+  lines.push("STEP 3. Add up each branch, from the pump to its nozzle")
+  lines += demand_rows(runs, academy)
+  lines.push("ANSWER")
+  lines + answer_rows(runs, lesson)
+}
+
+// A line, and where it is. `losses` has the loss of each line from the pump to this one's end.
+data Run { label: Text, source: Text, lay: Lay, losses: List<Int> }
+
+fn runs_from(lays: [Lay], prefix: Str, source: Str, losses: [Int], academy: Academy) -> List<Run> {
+  var runs = List<Run>()
+  for index, lay in lays {
+    label = "{prefix}{index + 1}"
+    through = (copy losses) + [line_loss(lay, academy)]
+    runs.push(Run { label, source, lay, losses: through })
+    if lay.end is :splitter(row, beyond) {
+      runs += runs_from(beyond, "{label}.", row.name, through, academy)
+    }
+  }
+
+  runs
+}
+
+fn flow(lay: Lay) -> Int {
+  match lay.end {
+    :nozzle(row) => row.flow
+    :splitter(_, beyond) => beyond.sum(flow)
+  }
+}
+
+fn joined_parts(lay: Lay) -> List<Part> {
+  var parts = List<Part>()
+  for part in lay.parts {
+    parts += match (parts.pop(), part) {
+      (some(:hose(a, first)), :hose(b, second)) if a == b => [:hose(a, first + second)]
+      (some(:up(a)), :up(b)) => [:up(a + b)]
+      (some(:down(a)), :down(b)) => [:down(a + b)]
+      (some(last), _) => [last, part]
+      (none, _) => [part]
+    }
+  }
+
+  parts
+}
+
+fn rounded(numerator: i128, denominator: i128, step: Int) -> Int {
+  divisor = denominator * step
+  steps = numerator / divisor + if 2 * (numerator % divisor) >= divisor { 1 } else { 0 }
+  Int(steps) * step
+}
+
+fn part_loss(part: Part, through: Int, academy: Academy) -> Int {
+  match part {
+    :hose(row, sections) => rounded(
+      i128(row.coefficient) * sections * row.section * through * through,
+      i128(academy.basis_length) * academy.basis_flow * academy.basis_flow,
+      academy.rounding,
+    )
+    :up(height) => rounded(academy.per_height * height, 1000, academy.rounding)
+    :down(height) => -rounded(academy.per_height * height, 1000, academy.rounding)
+  }
+}
+
+fn end_loss(lay: Lay) -> Int {
+  if lay.end is :splitter(row, _) and flow(lay) > row.above { row.loss } else { 0 }
+}
+
+fn line_loss(lay: Lay, academy: Academy) -> Int {
+  joined_parts(lay).sum(part => part_loss(part, flow(lay), academy)) + end_loss(lay)
+}
+
+fn Run.nozzle(self) -> NozzleRow? {
+  if @lay.end is :nozzle(row) { row } else { none }
+}
+
+fn Run.demand(self) -> Int? { (try @nozzle()).pressure + @losses.sum() }
+
+fn pump_pressure(runs: [Run]) -> Int {
+  runs.filter_map(run => run.demand()).max() else panic("there's a nozzle")
+}
+
+// The excess that every branch through the line with this label has.
+fn shared_excess(label: Str, runs: [Run]) -> Int {
+  pump_pressure(runs) - pump_pressure(runs.filter(run => "{run.label}.".starts_with("{label}.")))
+}
+
+fn normalized(lays: [Lay]) -> Text {
+  var lines = List<Text>()
+  for lay in lays {
+    var line = ""
+    for part in joined_parts(lay) {
+      line.add(match part {
+        :hose(row, sections) => "{number(sections * row.section)}x{number(row.diameter)} "
+        :up(height) => "up {number(height)} "
+        :down(height) => "down {number(height)} "
+      })
+    }
+
+    lines.push(match lay.end {
+      :nozzle(row) => "{line}{row.name}"
+      :splitter(row, beyond) => "{line}{row.name}({normalized(beyond)})"
+    })
+  }
+
+  lines.join(", ")
+}
+
+fn equipment_rows(runs: [Run], academy: Academy) -> List<Text> {
+  var rows = List<Text>()
+  for row in academy.hoses {
+    count = runs
+      .flat_map(run => run.lay.parts)
+      .sum(part => if part is :hose(used, sections) and used == row { sections } else { 0 })
+    section = "{academy.length(row.section)} section"
+    rows.push("{count} x  {number(row.diameter)} {academy.diameter_unit} hose ({section})")
+  }
+
+  for row in academy.splitters {
+    count = runs.count(run => run.lay.end is :splitter(used, _) and used == row)
+    rows.push("{count} x  {row.name} splitter ({row.outlets} outlets)")
+  }
+
+  for row in academy.nozzles {
+    rating = "{academy.flow(row.flow)} at {number(row.pressure)} {academy.pressure_unit}"
+    rows.push("{runs.count(run => run.nozzle() == row)} x  {row.name} nozzle ({rating})")
+  }
+
+  rows.filter(row => not row.starts_with("0 x"))
+}
+
+fn flow_rows(runs: [Run], lesson: Lesson) -> List<Text> {
+  academy = lesson.academy
+  var rows = List<Text>()
+  for run in runs {
+    start = "{run.label}  {run.source} to"
+    rows.push(match run.lay.end {
+      :nozzle(row) => "{start} {row.name}  {academy.flow(row.flow)}"
+      :splitter(row, beyond) => "{start} {row.name}  {flow_sum(beyond, academy)}"
+    })
+  }
+
+  if lesson.lays.size > 1 {
+    rows.push("Pump  all lines  {flow_sum(lesson.lays, academy)}")
+  }
+
+  rows
+}
+
+fn flow_sum(lays: [Lay], academy: Academy) -> Text {
+  terms = if lays.size > 1 { "{lays.map(lay => number(flow(lay))).join(" + ")} = " } else { "" }
+  "{terms}{academy.flow(lays.sum(flow))}"
+}
+
+fn friction_notes(academy: Academy) -> List<Text> {
+  length = academy.length(academy.basis_length)
+  [
+    "Friction loss = coefficient x (length / {length}) x (flow / {academy.flow(academy.basis_flow)})^2",
+    "Friction and height are rounded to the nearest {academy.pressure(academy.rounding)}.",
+  ]
+}
+
+fn loss_rows(run: Run, academy: Academy) -> List<Text> {
+  through = flow(run.lay)
+  var rows = List<Text>()
+  for part in joined_parts(run.lay) {
+    loss = part_loss(part, through, academy)
+    rows.push("{part_working(part, through, academy)}  {academy.pressure(loss)}")
+  }
+
+  if run.lay.end is :splitter(row, _) {
+    verb = if through <= row.above { "isn't" } else { "is" }
+    comparison = "{number(through)} {verb} over {academy.flow(row.above)}"
+    reason = if row.above == 0 { "from the tables" } else { comparison }
+    rows.push("{row.name}  {reason}  {academy.pressure(end_loss(run.lay))}")
+  }
+
+  if rows.size > 1 {
+    rows.push("total  {academy.pressure(line_loss(run.lay, academy))}")
+  }
+
+  if rows.is_empty() { rows.push("no hose  {academy.pressure(0)}") }
+  rows[0] = "{run.label}  {rows[0]}"
+  rows
+}
+
+fn part_working(part: Part, through: Int, academy: Academy) -> Text {
+  per_height = number(academy.per_height)
+  match part {
+    :hose(row, sections) => {
+      length = sections * row.section
+      "{academy.length(length)} of {number(row.diameter)} {academy.diameter_unit} hose"
+        + "  {number(row.coefficient)} x ({number(length)}/{number(academy.basis_length)})"
+        + " x ({number(through)}/{number(academy.basis_flow)})^2"
+    }
+    :up(height) => "up {academy.length(height)}  {per_height} x {number(height)}"
+    :down(height) => "down {academy.length(height)}  {per_height} x {number(-height)}"
+  }
+}
+
+fn demand_rows(runs: [Run], academy: Academy) -> List<Text> {
+  var rows: List<Text> = ["Branch  Nozzle  Nozzle + line losses  Demand  Excess"]
+  for run in runs {
+    (some(nozzle), some(demand)) = (run.nozzle(), run.demand()) else continue
+    terms = ([nozzle.pressure] + run.losses).map(term => academy.figure(term))
+    sum = terms.join(" + ").replace("+ -", "- ")
+    excess = academy.pressure(pump_pressure(runs) - demand)
+    rows.push("{run.label}  {nozzle.name}  {sum}  {academy.pressure(demand)}  {excess}")
+  }
+
+  rows
+}
+
+fn answer_rows(runs: [Run], lesson: Lesson) -> List<Text> {
+  academy = lesson.academy
+  pump = pump_pressure(runs)
+  var setters = List<Text>(), throttles = List<Text>(), cautions = List<Text>()
+  for run in runs {
+    if run.nozzle() is some(nozzle) and run.demand() == pump {
+      setters.push("Branch {run.label} ({nozzle.name}) sets the pressure.")
+    }
+
+    (feeder, own_number) = run.label.cut_last('.')
+    taken_earlier = if own_number is none { 0 } else { shared_excess(feeder, runs) }
+    drop = shared_excess(run.label, runs) - taken_earlier
+    var pressure = pump - run.losses[..run.losses.size - 1].sum() - taken_earlier - drop
+    if drop > 0 {
+      setting = "by {academy.pressure(drop)}, down to {academy.pressure(pressure)}"
+      throttles.push("Throttle {run.label} at the {run.source} {setting}.")
+    }
+
+    var lowest = pressure
+    for part in joined_parts(run.lay) {
+      pressure -= part_loss(part, flow(run.lay), academy)
+      lowest = min(lowest, pressure)
+    }
+
+    if lowest < 0 {
+      cautions.push(
+        "Caution: {run.label} works out below zero pressure ahead of a fall"
+          + ", where real hose would collapse."
+      )
+    }
+  }
+
+  if throttles.is_empty() { throttles.push("Nothing needs throttling.") }
+  pump_row = "Pump pressure: {academy.pressure(pump)} at {academy.flow(lesson.lays.sum(flow))}"
+  [pump_row] + setters + throttles + cautions
+}
+
+fn Academy.length(self, length: Int) -> Text { "{number(length)} {@length_unit}" }
+fn Academy.flow(self, rate: Int) -> Text { "{number(rate)} {@flow_unit}" }
+fn Academy.pressure(self, pressure: Int) -> Text { "{@figure(pressure)} {@pressure_unit}" }
+
+// A pressure has at least as many decimal places as the rounding step.
+fn Academy.figure(self, pressure: Int) -> Text {
+  number(pressure, number(@rounding).cut('.').1?.size else 0)
+}
