@@ -101,3 +101,90 @@ test "with any academy's tables, the whole page matches a plain model" (seed: u6
     expect unpadded(page) == model.page(lesson)
   }
 }
+
+// The rows under one of the page's headings, each as its columns.
+fn rows_under(heading: Str, page: Str) -> List<List<Text>> {
+  lines = unpadded(page)
+  start = lines.find_where(line => line.starts_with(heading)) else panic("there's no {heading}")
+  rows = lines[start + 1..]
+  end = rows.find_where(row => row.starts_with("STEP ") or row == "ANSWER") else rows.size
+  rows[..end].map(row => row.split_text("  ").map(cell => "{cell}"))
+}
+
+fn amount(word: Str) -> Amount { Amount.read(word) else panic("'{word}' isn't a number") }
+
+// This reads the page as a crew would, and doesn't know how the answer should be worked out.
+test "a crew that follows the printed answer gives each nozzle its rating" (seed: u64) {
+  for lesson in academies.lessons(seed) {
+    page = printed(lesson.layout_text(), tables_file.parse(lesson.tables_text()))
+
+    // A line's last row has its whole loss.
+    var lost = Map<Text, Amount>(), current = ""
+    for row in rows_under("STEP 2", page)[2..] {
+      if row[0].starts_with("L") { current = row[0] }
+      lost[current] = amount(row[row.size - 1].cut(' ').0)
+    }
+
+    var pump = Amount(0)
+    for row in rows_under("ANSWER", page) {
+      match row[0].words().list() {
+        ["Pump", "pressure:", pressure, ..] => pump = amount(pressure)
+        ["Throttle", line, "at", "the", _, "by", drop, ..] => {
+          expect amount(drop) > 0
+          lost.get_or_insert(line, 0) += amount(drop)
+        }
+        else => {}
+      }
+    }
+
+    for row in rows_under("STEP 1", page) {
+      nozzle = lesson.academy.nozzles.first_where(each => row[1].ends_with(" to {each.name}"))
+        else continue
+      var pressure = pump
+      for line, loss in lost {
+        if "{row[0]}.".starts_with("{line}.") { pressure -= loss }
+      }
+
+      expect show(pressure) == academies.number(nozzle.pressure)
+    }
+  }
+}
+
+test "the smallest excess is still throttled, and doesn't set the pressure" {
+  var tables = samples.us()
+  tables.nozzles[0].pressure = 99.999999999
+  expect rows_under("ANSWER", printed("fog125, fog150", tables)) == [
+    ["Pump pressure: 100.0 psi at 275 gpm"],
+    ["Branch L2 (fog150) sets the pressure."],
+    ["Throttle L1 at the pump by 0.000000001 psi, down to 99.999999999 psi."],
+  ]
+}
+
+test "a splitter's row agrees with its loss, at the threshold and just over it" {
+  var tables = samples.us()
+  tables.nozzles[0].flow = 200
+  expect rows_under("STEP 2", printed("wye(fog125, fog150)", tables))[2]
+    == ["L1", "wye", "350 isn't over 350 gpm", "0.0 psi"]
+
+  tables.nozzles[0].flow = 200.000000001
+  expect rows_under("STEP 2", printed("wye(fog125, fog150)", tables))[2]
+    == ["L1", "wye", "350.000000001 is over 350 gpm", "10.0 psi"]
+}
+
+test "a friction row shows the length and the flow that the coefficient is quoted for" {
+  var tables = samples.us()
+  tables.friction.length = 50
+  tables.friction.flow = 10
+  tables.hoses[2].coefficient = 0.01
+  expect rows_under("STEP 2", printed("200x2.5 fog250", tables))[2]
+    == ["L1", "200 ft of 2.5 in hose", "0.01 x (200/50) x (250/10)^2", "25.0 psi"]
+}
+
+test "each splitter is listed with its own outlets, however many of them are used" {
+  expect rows_under("EQUIPMENT", printed("manifold(thief(fog150), wye(fog150))", samples.us())) == [
+    ["1 x", "wye splitter (2 outlets)"],
+    ["1 x", "thief splitter (3 outlets)"],
+    ["1 x", "manifold splitter (4 outlets)"],
+    ["2 x", "fog150 nozzle (150 gpm at 100 psi)"],
+  ]
+}
