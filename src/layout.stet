@@ -32,6 +32,11 @@ pub fn Hose.sections(self) -> Int {
 // Returns the one step that two in a row amount to, if they're hose of one size, or both go up, or
 // both go down. A climb and then a fall stay apart, since the water still has to reach the crest.
 pub fn Step.joined(self, next: Step) -> Step? {
+  claim if succeeds { (result is not none) == are_alike(self, next) }
+  claim if succeeds and result is some(both) {
+    are_alike(both, self) and extent(both) == extent(self) + extent(next)
+  }
+
   match (self, next) {
     (:hose(a), :hose(b)) if a.size == b.size => {
       hose = Hose.of(a.size, amounts.add(a.length, b.length))
@@ -42,4 +47,56 @@ pub fn Step.joined(self, next: Step) -> Step? {
     (:down(a), :down(b)) => :down(amounts.add(a, b))
     else => none
   }
+}
+
+// Adds a step to the end of a line. It's joined to a like one before it, so that 100x3 100x3 is
+// rounded just as 200x3 is.
+pub fn add_step(edit steps: List<Step>, step: Step) {
+  // The line gains just this step's hose, climb or fall.
+  claim if succeeds {
+    every kind: Step {
+      total_like(kind, steps) == total_like(kind, old steps) + total_like(kind, [step])
+    }
+  }
+
+  // It comes last, and the steps before it stay as they were.
+  claim if succeeds {
+    steps.size > 0
+      and are_alike(steps[steps.size - 1], step)
+      and steps[..steps.size - 1].is_prefix_of(old steps)
+  }
+
+  claim if succeeds and are_joined(old steps) { are_joined(steps) }
+
+  if steps.last() is some(last) and last.joined(step) is some(both) {
+    steps[steps.size - 1] = both
+  } else {
+    steps.push(step)
+  }
+}
+
+pub spec fn are_alike(a: Step, b: Step) -> Bool {
+  match a {
+    :hose(hose) => b is :hose(other) and other.size == hose.size
+    :up(_) => b is :up(_)
+    :down(_) => b is :down(_)
+  }
+}
+
+// Whether no two steps in a row are alike.
+pub spec fn are_joined(steps: [Step]) -> Bool {
+  every i in 1..steps.size { not are_alike(steps[i - 1], steps[i]) }
+}
+
+// A step's length or height.
+pub spec fn extent(step: Step) -> Int {
+  match step {
+    :hose(hose) => hose.length.units
+    :up(height) | :down(height) => height.units
+  }
+}
+
+// The whole length of one size of hose, or the whole climb or fall, as `kind` is.
+pub spec fn total_like(kind: Step, steps: [Step]) -> Int {
+  steps.sum(step => if are_alike(kind, step) { extent(step) } else { 0 })
 }

@@ -5,7 +5,7 @@
 //     step  = LENGTH "x" DIAMETER | ( "up" | "+" | "down" | "-" ) HEIGHT
 import scan { ParseError, Scanner }
 import ./amounts { Positive, show }
-import ./layout { End, Hose, Line, Lines, Step }
+import ./layout { End, Hose, Line, Lines, Step, add_step }
 import ./tables { Splitter, Tables, is_name_char, name_key }
 
 // No real layout comes near this. It keeps a runaway line from overflowing the stack.
@@ -46,15 +46,6 @@ fn parse_line(edit input: Scanner, tables: Tables, depth: Int) -> Line {
   var steps = List<Step>()
   while parse_step(edit input, tables) is some(step) { add_step(edit steps, step) }
   Line { steps, end: parse_end(edit input, tables, depth) }
-}
-
-// Joins a step to a like one before it, so that 100x3 100x3 is rounded just as 200x3 is.
-fn add_step(edit steps: List<Step>, step: Step) {
-  if steps.last() is some(last) and last.joined(step) is some(both) {
-    steps[steps.size - 1] = both
-  } else {
-    steps.push(step)
-  }
 }
 
 // Returns none, and consumes only spaces, if what comes next isn't a step.
