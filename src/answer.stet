@@ -24,6 +24,20 @@ pub fn solve(lines: Lines, tables: Tables) -> Answer {
     are_listed(result.branches, demands(result.pump, 0), result.pump.pressure)
   }
 
+  // There's one branch for each of the layout's nozzles, in the order that they're written.
+  claim if succeeds {
+    result.branches.map(branch => branch.route) == routes(result.pump, [])
+  }
+
+  // Its route leads to its nozzle, past its losses, and those add up to its demand.
+  claim if succeeds {
+    every branch in result.branches {
+      follows(branch, result.pump, 0)
+        and branch.demand.units
+          == branch.nozzle.pressure.units + branch.losses.sum(loss => loss.units)
+    }
+  }
+
   // The most demanding branch sets the pump pressure.
   claim if succeeds {
     every branch in result.branches { branch.excess >= 0 }
@@ -46,12 +60,30 @@ pub fn solve(lines: Lines, tables: Tables) -> Answer {
 data Approach { route: List<Int>, losses: List<Amount>, loss: Amount }
 
 fn branches_from(supply: Supply, approach: Approach, pump_pressure: Amount) -> List<Branch> {
+  proved require approach.losses.size == approach.route.size
+  proved require approach.loss.units == approach.losses.sum(loss => loss.units)
   claim if succeeds {
     are_listed(result, demands(supply, approach.loss.units), pump_pressure)
   }
 
+  claim if succeeds {
+    result.map(branch => branch.route) == routes(supply, approach.route)
+  }
+
+  claim if succeeds {
+    every branch in result { continues(branch, approach, supply) }
+  }
+
   var branches = List<Branch>()
   for at, line in supply.lines {
+    invariant are_listed(
+      branches,
+      supply.lines[..at].flat_map(each => line_demands(each, approach.loss.units)),
+      pump_pressure,
+    )
+    invariant every branch in branches { continues(branch, approach, supply) }
+    invariant branches.map(branch => branch.route) == first_routes(supply, approach.route, at)
+
     through = Approach {
       route: (copy approach.route) + [at + 1],
       losses: (copy approach.losses) + [line.loss],
@@ -75,6 +107,42 @@ fn branches_from(supply: Supply, approach: Approach, pump_pressure: Amount) -> L
   }
 
   branches
+}
+
+// The route to each nozzle beyond the place that `route` leads to, in the order that they're
+// written.
+spec fn routes(supply: Supply, route: [Int]) -> [List<Int>] {
+  first_routes(supply, route, supply.lines.size)
+}
+
+// The same, for only the first `count` of the supply's lines.
+spec fn first_routes(supply: Supply, route: [Int], count: Int) -> [List<Int>] {
+  if not 1 <= count <= supply.lines.size { return [] }
+  first_routes(supply, route, count - 1) + match supply.lines[count - 1].end {
+    :nozzle(_) => [route + [count]]
+    :splitter(_, _, beyond) => first_routes(beyond, route + [count], beyond.lines.size)
+  }
+}
+
+// Whether the branch's route, from its number at `depth` on, leads from `supply` to its nozzle, and
+// its losses are those of the lines on the way.
+spec fn follows(branch: Branch, supply: Supply, depth: Int) -> Bool {
+  decreases branch.route.size - depth
+
+  if not 0 <= depth < branch.route.size or branch.losses.size != branch.route.size { return false }
+  line = supply.lines.get(branch.route[depth] - 1) else return false
+  branch.losses[depth] == line.loss and match line.end {
+    :nozzle(nozzle) => branch.nozzle == nozzle and branch.route.size == depth + 1
+    :splitter(_, _, beyond) => follows(branch, beyond, depth + 1)
+  }
+}
+
+// Whether the branch begins with `approach`, goes on from `supply`, and adds up.
+spec fn continues(branch: Branch, approach: Approach, supply: Supply) -> Bool {
+  approach.route.is_prefix_of(branch.route)
+    and approach.losses.is_prefix_of(branch.losses)
+    and follows(branch, supply, approach.route.size)
+    and branch.demand.units == branch.nozzle.pressure.units + branch.losses.sum(loss => loss.units)
 }
 
 // For each nozzle beyond `supply`, its pressure plus all the losses on the way to it, of which
