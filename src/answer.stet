@@ -2,9 +2,10 @@
 import ./amounts { Amount, add, subtract }
 import ./layout { Line, Lines }
 import ./tables { Nozzle, Tables }
-import ./working { Supply, WorkedLine, is_worked }
+import ./throttles { Throttle, fits, surplus, taken_off }
+import ./working { Supply, WorkedLine, is_worked, is_worked_line }
 
-pub data Answer { pump: Supply, branches: List<Branch> }
+pub data Answer { pump: Supply, branches: List<Branch>, throttles: List<Throttle> }
 
 // `route` says which line is taken at the pump and at each splitter, counting from 1, and `losses`
 // has each of those lines' loss. `demand` is the pump pressure that would suit this branch.
@@ -50,10 +51,41 @@ pub fn solve(lines: Lines, tables: Tables) -> Answer {
   // No nozzle is starved or overpressured.
   claim if succeeds { feeds_every_nozzle(result.pump, result.pump.pressure.units) }
 
+  // The same goes for a crew that sets just the listed throttles.
+  claim if succeeds {
+    every branch in result.branches {
+      result.pump.pressure.units
+          - taken_off(result.throttles, branch.route)
+          - branch.losses.sum(loss => loss.units)
+        == branch.nozzle.pressure.units
+    }
+  }
+
+  // Each of them is on one of the layout's lines, and lowers the pressure to what that line needs.
+  claim if succeeds {
+    every throttle in result.throttles {
+      throttle.drop > 0 and fits(throttle, result.pump, none, 0)
+    }
+  }
+
   pump = working.work(lines, tables)
   branches = branches_from(pump, Approach { route: [], losses: [], loss: 0 }, pump.pressure)
   proof pressure_is_right(pump, lines, tables, 0)
-  Answer { pump, branches }
+  listed = throttles.list(pump)
+  prove every branch in branches {
+    surplus(pump, branch.route, 0)
+        + branch.losses.sum(loss => loss.units)
+        + branch.nozzle.pressure.units
+      == pump.pressure.units
+  } by {
+    surplus_is_excess(branch, pump, lines, tables, 0)
+  }
+
+  prove every throttle in listed { throttle.drop >= 0 } by {
+    drop_is_not_negative(throttle, pump, none, lines, tables, 0)
+  }
+
+  Answer { pump, branches, throttles: listed }
 }
 
 // The way from the pump to some point, and the pressure that's lost on it.
@@ -193,5 +225,48 @@ proof fn pressure_is_right(supply: Supply, lines: [Line], tables: Tables, lost: 
     })
       and line_demands(supply.lines[i], lost).has(lost + supply.lines[i].need.units)
       and feeds_line(supply.lines[i], supply.lines[i].need.units)
+  }
+}
+
+// The surplus along a branch is what's supplied, less what its lines and its nozzle use.
+proof fn surplus_is_excess(
+  branch: Branch,
+  supply: Supply,
+  lines: [Line],
+  tables: Tables,
+  depth: Int,
+) {
+  require is_worked(supply, lines, tables), follows(branch, supply, depth)
+  decreases branch.route.size - depth
+  claim surplus(supply, branch.route, depth)
+      + branch.losses[depth..].sum(loss => loss.units)
+      + branch.nozzle.pressure.units
+    == supply.pressure.units
+
+  at = branch.route[depth] - 1
+  prove is_worked_line(supply.lines[at], lines[at], tables)
+  if supply.lines[at].end is :splitter(_, _, beyond) and lines[at].end is :splitter(_, rest) {
+    surplus_is_excess(branch, beyond, rest, tables, depth + 1)
+  }
+}
+
+proof fn drop_is_not_negative(
+  throttle: Throttle,
+  supply: Supply,
+  splitter: Text?,
+  lines: [Line],
+  tables: Tables,
+  depth: Int,
+) {
+  require is_worked(supply, lines, tables), fits(throttle, supply, splitter, depth)
+  decreases throttle.route.size - depth
+  claim throttle.drop >= 0
+
+  at = throttle.route[depth] - 1
+  prove is_worked_line(supply.lines[at], lines[at], tables)
+  if depth + 1 < throttle.route.size
+      and supply.lines[at].end is :splitter(next, _, beyond)
+      and lines[at].end is :splitter(_, rest) {
+    drop_is_not_negative(throttle, beyond, next.name, rest, tables, depth + 1)
   }
 }

@@ -41,20 +41,14 @@ fn equipment_list(lines: Lines, tables: Tables) -> Text {
 }
 
 // A line, with its place in the layout. `source` names the pump or the splitter that it leaves.
-type ListedLine { label: Text, source: Text, throttle: Amount, line: read WorkedLine }
+type ListedLine { label: Text, source: Text, line: read WorkedLine }
 
 // Lists the lines in the order that they were written.
 fn list_lines(supply: Supply, route: [Int], source: Str) -> List<ListedLine> {
   var listed = List<ListedLine>()
   for index, line in supply.lines {
     own_route = (copy route) + [index + 1]
-    listed.push(ListedLine {
-      label: label(own_route),
-      source: copy source,
-      throttle: supply.throttle(line),
-      line,
-    })
-
+    listed.push(ListedLine { label: label(own_route), source: copy source, line })
     if line.end is :splitter(splitter, _, beyond) {
       listed.append(list_lines(beyond, own_route, splitter.name))
     }
@@ -184,13 +178,13 @@ fn settings(solved: Answer, listed: [ListedLine], tables: Tables) -> Text {
     }
   }
 
-  for each in listed {
-    if each.throttle == 0 { continue }
-    text.add("Throttle {each.label} at the {each.source} by {pressure_text(each.throttle, tables)}")
-    text.add(", down to {pressure_text(each.line.need, tables)}.\n")
+  for throttle in solved.throttles {
+    text.add("Throttle {label(throttle.route)} at the {throttle.splitter else "pump"}")
+    text.add(" by {pressure_text(throttle.drop, tables)}")
+    text.add(", down to {pressure_text(throttle.pressure, tables)}.\n")
   }
 
-  if listed.all(each => each.throttle == 0) { text.add("Nothing needs throttling.\n") }
+  if solved.throttles.is_empty() { text.add("Nothing needs throttling.\n") }
 
   for each in listed {
     if each.line.is_ever_below_zero() {
