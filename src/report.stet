@@ -6,6 +6,7 @@ import ./equipment
 import ./layout { Lines }
 import ./shorthand
 import ./tables { HoseSize, Tables }
+import ./throttles { Throttle }
 import ./working { Supply, WorkedLine, WorkedStep }
 
 pub fn exercise(lines: Lines, tables: Tables) -> Text {
@@ -17,7 +18,7 @@ pub fn exercise(lines: Lines, tables: Tables) -> Text {
     section("STEP 1. Add up the nozzles beyond each line", flows(solved.pump, listed, tables)),
     section("STEP 2. Find the pressure lost in each line", line_losses(listed, tables)),
     section("STEP 3. Add up each branch, from the pump to its nozzle", demands(solved, tables)),
-    section("ANSWER", settings(solved, listed, tables)),
+    section("ANSWER", (settings(solved, tables) + cautions(listed)).join("\n")),
   ].join("\n")
 }
 
@@ -167,33 +168,55 @@ fn demand_sum(branch: Branch, tables: Tables) -> Text {
   sum
 }
 
-// Says how to set the pump and each valve.
-fn settings(solved: Answer, listed: [ListedLine], tables: Tables) -> Text {
-  pump = solved.pump
-  var text = "Pump pressure: {pressure_text(pump.pressure, tables)}"
-  text.add(" at {flow_text(pump.flow, tables)}\n")
-  for branch in solved.branches {
-    if branch.excess == 0 {
-      text.add("Branch {label(branch.route)} ({branch.nozzle.name}) sets the pressure.\n")
-    }
+const no_throttles = "Nothing needs throttling."
+
+// Says how to set the pump and each valve, a sentence at a time.
+fn settings(solved: Answer, tables: Tables) -> List<Text> {
+  spec setters = solved.branches.filter(branch => branch.excess == 0)
+  claim result.size == 1 + setters.size + max(solved.throttles.size, 1)
+  claim result[0] == pump_sentence(solved.pump, tables)
+
+  // Just the branches with no excess are said to set the pressure.
+  claim every i in 0..setters.size { result[1 + i] == setter_sentence(setters[i]) }
+
+  // Every throttle is given, however small it is.
+  claim every i, throttle in solved.throttles {
+    result[1 + setters.size + i] == throttle_sentence(throttle, tables)
   }
 
-  for throttle in solved.throttles {
-    text.add("Throttle {label(throttle.route)} at the {throttle.splitter else "pump"}")
-    text.add(" by {pressure_text(throttle.drop, tables)}")
-    text.add(", down to {pressure_text(throttle.pressure, tables)}.\n")
-  }
+  claim if solved.throttles.is_empty() { result[result.size - 1] == no_throttles }
 
-  if solved.throttles.is_empty() { text.add("Nothing needs throttling.\n") }
+  var sentences: List<Text> = [pump_sentence(solved.pump, tables)]
+  sentences += solved.branches.filter(branch => branch.excess == 0).map(setter_sentence)
+  sentences += solved.throttles.map(throttle => throttle_sentence(throttle, tables))
+  if solved.throttles.is_empty() { sentences.push(no_throttles) }
+  sentences
+}
 
+fn pump_sentence(pump: Supply, tables: Tables) -> Text {
+  "Pump pressure: {pressure_text(pump.pressure, tables)} at {flow_text(pump.flow, tables)}"
+}
+
+fn setter_sentence(branch: Branch) -> Text {
+  "Branch {label(branch.route)} ({branch.nozzle.name}) sets the pressure."
+}
+
+fn throttle_sentence(throttle: Throttle, tables: Tables) -> Text {
+  place = "{label(throttle.route)} at the {throttle.splitter else "pump"}"
+  drop = pressure_text(throttle.drop, tables)
+  "Throttle {place} by {drop}, down to {pressure_text(throttle.pressure, tables)}."
+}
+
+fn cautions(listed: [ListedLine]) -> List<Text> {
+  var sentences = List<Text>()
   for each in listed {
     if each.line.is_ever_below_zero() {
-      text.add("Caution: {each.label} works out below zero pressure ahead of a fall")
-      text.add(", where real hose would collapse.\n")
+      problem = "works out below zero pressure ahead of a fall, where real hose would collapse"
+      sentences.push("Caution: {each.label} {problem}.")
     }
   }
 
-  text
+  sentences
 }
 
 fn section(title: Str, body: Str) -> Text {
