@@ -53,6 +53,9 @@ fn lift(height: Positive, tables: Tables) -> Amount {
 
 fn exact(amount: Amount) -> big.Integer { big.Integer.from_int(amount.units) }
 
+// The working's wording asks this too, so that it can't disagree with the loss beside it.
+pub fn is_over_threshold(splitter: Splitter, flow: Positive) -> Bool { flow > splitter.above }
+
 pub fn splitter_loss(splitter: Splitter, flow: Positive) -> NonNegative {
-  if flow > splitter.above { splitter.loss } else { 0 }
+  if is_over_threshold(splitter, flow) { splitter.loss } else { 0 }
 }

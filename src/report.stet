@@ -4,6 +4,7 @@ import ./amounts { Amount, show }
 import ./answer { Answer, Branch }
 import ./equipment
 import ./layout { Lines }
+import ./losses
 import ./shorthand
 import ./tables { HoseSize, Tables }
 import ./throttles { Throttle }
@@ -110,7 +111,12 @@ fn line_losses(listed: [ListedLine], tables: Tables) -> Text {
 fn loss_rows(line: WorkedLine, tables: Tables) -> List<(Text, Text, Amount)> {
   var rows = line.steps.map(step => step_row(step, line.flow, tables))
   if line.end is :splitter(splitter, loss, _) {
-    comparison = if line.flow > splitter.above { "is over" } else { "isn't over" }
+    comparison = if losses.is_over_threshold(splitter, line.flow) {
+      "is over"
+    } else {
+      "isn't over"
+    }
+
     reason = if splitter.above == 0 {
       "from the tables"
     } else {
