@@ -31,8 +31,17 @@ pub fn Supply.throttle(self, line: WorkedLine) -> Amount {
 // Whether the pressure is negative where the line starts or after any of its steps, as it is at the
 // top of a long enough fall.
 pub fn WorkedLine.is_ever_below_zero(self) -> Bool {
+  claim if succeeds {
+    result == any passed in 0..=@steps.size {
+      @need.units < @steps[..passed].sum(step => step.loss.units)
+    }
+  }
+
   var pressure = @need
-  for step in @steps {
+  for at, step in @steps {
+    invariant pressure.units == @need.units - @steps[..at].sum(each => each.loss.units)
+    invariant every passed in 0..at { @need.units >= @steps[..passed].sum(each => each.loss.units) }
+
     if pressure < 0 { return true }
     pressure = subtract(pressure, step.loss)
   }
