@@ -7,10 +7,48 @@ pub type Item = section(HoseSize) | splitter(Splitter) | nozzle(Nozzle)
 
 // Returns each item that the layout uses and its count, in the order of the tables.
 pub fn list(lines: [Line], tables: Tables) -> List<(Item, i128)> {
-  items = tables.hoses.map(size => Item.section(size))
+  // Each row has an item that the layout uses, and how many it uses.
+  claim every row in result {
+    row.1 > 0 and row.1 == lines.sum(line => used_in(row.0, line))
+  }
+
+  // No item in the tables that's used is left out, or listed more often than the tables have it.
+  claim every item: Item {
+    result.count(row => row.0 == item)
+      == if lines.sum(line => used_in(item, line)) > 0 { entries_for(item, tables) } else { 0 }
+  }
+
+  items = all_items(tables)
+  var rows = List<(Item, i128)>()
+  for at, next in items {
+    invariant every row in rows {
+      row.1 > 0 and row.1 == lines.sum(line => used_in(row.0, line))
+    }
+
+    invariant every item: Item {
+      rows.count(row => row.0 == item)
+        == if lines.sum(line => used_in(item, line)) > 0 {
+          items[..at].count(each => each == item)
+        } else {
+          0
+        }
+    }
+
+    number = count(next, lines)
+    if number > 0 { rows.push((next, number)) }
+  }
+
+  rows
+}
+
+fn all_items(tables: Tables) -> List<Item> {
+  claim every item: Item {
+    result.count(each => each == item) == entries_for(item, tables)
+  }
+
+  tables.hoses.map(size => Item.section(size))
     + tables.splitters.map(splitter => Item.splitter(splitter))
     + tables.nozzles.map(nozzle => Item.nozzle(nozzle))
-  items.map(item => (item, count(item, lines))).filter(((_, number)) => number > 0)
 }
 
 // The count is an i128, since each of many hoses may have as many sections as an Int holds.
@@ -56,5 +94,13 @@ spec fn sections_in(item: Item, step: Step) -> Int {
     hose.length.units / size.section.units
   } else {
     0
+  }
+}
+
+spec fn entries_for(item: Item, tables: Tables) -> Int {
+  match item {
+    :section(size) => tables.hoses.count(each => each == size)
+    :splitter(splitter) => tables.splitters.count(each => each == splitter)
+    :nozzle(nozzle) => tables.nozzles.count(each => each == nozzle)
   }
 }
