@@ -1,5 +1,5 @@
 // What it takes to build a layout.
-import ./layout { Line, Step }
+import ./layout { Line, Step, is_buildable }
 import ./tables { HoseSize, Nozzle, Splitter, Tables }
 
 // `:section` is one section of hose.
@@ -16,6 +16,21 @@ pub fn list(lines: [Line], tables: Tables) -> List<(Item, i128)> {
   claim every item: Item {
     result.count(row => row.0 == item)
       == if lines.sum(line => used_in(item, line)) > 0 { entries_for(item, tables) } else { 0 }
+  }
+
+  // A layout that was read with these tables uses nothing else, so all that it uses is listed.
+  claim if every line in lines { is_buildable(line, tables) } {
+    every item: Item {
+      if lines.sum(line => used_in(item, line)) > 0 { result.count(row => row.0 == item) > 0 }
+    }
+  }
+
+  prove every item: Item {
+    if entries_for(item, tables) == 0 and every line in lines { is_buildable(line, tables) } {
+      lines.sum(line => used_in(item, line)) == 0
+    }
+  } by {
+    only_entries_are_used(item, lines, tables)
   }
 
   items = all_items(tables)
@@ -102,5 +117,15 @@ spec fn entries_for(item: Item, tables: Tables) -> Int {
     :section(size) => tables.hoses.count(each => each == size)
     :splitter(splitter) => tables.splitters.count(each => each == splitter)
     :nozzle(nozzle) => tables.nozzles.count(each => each == nozzle)
+  }
+}
+
+proof fn only_entries_are_used(item: Item, lines: [Line], tables: Tables) {
+  require entries_for(item, tables) == 0, every line in lines { is_buildable(line, tables) }
+  claim lines.sum(line => used_in(item, line)) == 0
+
+  prove every line in lines { used_in(item, line) == 0 } by {
+    prove every step in line.steps { sections_in(item, step) == 0 }
+    if line.end is :splitter(_, beyond) { only_entries_are_used(item, beyond, tables) }
   }
 }

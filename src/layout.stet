@@ -1,6 +1,6 @@
 // A hose layout, as a tree. A line runs from the pump or a splitter to a nozzle or a splitter.
 import ./amounts { Positive }
-import ./tables { HoseSize, Nozzle, Splitter }
+import ./tables { HoseSize, Nozzle, Splitter, Tables }
 
 // The lines that leave one place. A whole layout is the lines that leave the pump.
 pub type Lines = List<Line> where it.size > 0
@@ -73,6 +73,25 @@ pub fn add_step(edit steps: List<Step>, step: Step) {
   } else {
     steps.push(step)
   }
+}
+
+// Whether the line, and all that's beyond it, uses only equipment that's in the tables, and has no
+// splitter with more lines than outlets.
+pub spec fn is_buildable(line: Line, tables: Tables) -> Bool {
+  (every step in line.steps { is_stocked(step, tables) }) and is_buildable_end(line.end, tables)
+}
+
+pub spec fn is_buildable_end(end: End, tables: Tables) -> Bool {
+  match end {
+    :nozzle(nozzle) => tables.nozzles.has(nozzle)
+    :splitter(splitter, lines) => tables.splitters.has(splitter)
+      and lines.size <= splitter.outlets
+      and every line in lines { is_buildable(line, tables) }
+  }
+}
+
+pub spec fn is_stocked(step: Step, tables: Tables) -> Bool {
+  if step is :hose(hose) { tables.hoses.has(hose.size) } else { true }
 }
 
 pub spec fn are_alike(a: Step, b: Step) -> Bool {

@@ -5,13 +5,19 @@
 //     step  = LENGTH "x" DIAMETER | ( "up" | "+" | "down" | "-" ) HEIGHT
 import scan { ParseError, Scanner }
 import ./amounts { Positive, show }
-import ./layout { End, Hose, Line, Lines, Step, add_step }
+import ./layout {
+  End, Hose, Line, Lines, Step, add_step, is_buildable, is_buildable_end, is_stocked,
+}
 import ./tables { Splitter, Tables, is_name_char, name_key }
 
 // No real layout comes near this. It keeps a runaway line from overflowing the stack.
 pub const max_nesting = 100
 
 pub fn parse(text: Str, tables: Tables) -> Lines {
+  claim if succeeds {
+    every line in result { is_buildable(line, tables) }
+  }
+
   var input = scan.new(text)
   lines = parse_lines(edit input, tables, 0)
   if peek(edit input) is not none { fail input.error("expected ',' or the end of the layout") }
@@ -37,12 +43,18 @@ fn normalized_line(line: Line) -> Text {
 }
 
 fn parse_lines(edit input: Scanner, tables: Tables, depth: Int) -> Lines {
+  claim if succeeds {
+    every line in result { is_buildable(line, tables) }
+  }
+
   var lines: Lines = [parse_line(edit input, tables, depth)]
   while eat(edit input, ",") { lines.push(parse_line(edit input, tables, depth)) }
   lines
 }
 
 fn parse_line(edit input: Scanner, tables: Tables, depth: Int) -> Line {
+  claim if succeeds { is_buildable(result, tables) }
+
   var steps = List<Step>()
   while parse_step(edit input, tables) is some(step) { add_step(edit steps, step) }
   Line { steps, end: parse_end(edit input, tables, depth) }
@@ -50,6 +62,8 @@ fn parse_line(edit input: Scanner, tables: Tables, depth: Int) -> Line {
 
 // Returns none, and consumes only spaces, if what comes next isn't a step.
 fn parse_step(edit input: Scanner, tables: Tables) -> Step? {
+  claim if succeeds and result is some(step) { is_stocked(step, tables) }
+
   if peek(edit input) is some('0'..='9' | '.') { return :hose(parse_hose(edit input, tables)) }
   if eat(edit input, "+") or eat_keyword(edit input, "up") { return :up(parse_height(edit input)) }
   if eat(edit input, "-") or eat_keyword(edit input, "down") {
@@ -66,6 +80,8 @@ fn parse_height(edit input: Scanner) -> Positive {
 }
 
 fn parse_hose(edit input: Scanner, tables: Tables) -> Hose {
+  claim if succeeds { tables.hoses.has(result.size) }
+
   start = input.offset()
   length = parse_number(edit input, "the length")
   if not (eat(edit input, "x") or eat(edit input, "X") or eat(edit input, "×")) {
@@ -90,6 +106,8 @@ fn parse_hose(edit input: Scanner, tables: Tables) -> Hose {
 }
 
 fn parse_end(edit input: Scanner, tables: Tables, depth: Int) -> End {
+  claim if succeeds { is_buildable_end(result, tables) }
+
   start = next_offset(edit input)
   name = input.eat_chars_while(is_name_char)
   if name.is_empty() {
