@@ -17,6 +17,9 @@ table Entry | form: Str {
   nozzle    | "nozzle NAME flow FLOW pressure PRESSURE"
 }
 
+// What an entry defines. A name is held as its key, which is the same in either case.
+type Subject = setting(Entry) | hose(diameter: Positive) | name(Text)
+
 // The entries that have been read so far.
 type Draft {
   units: Units? = none,
@@ -26,10 +29,29 @@ type Draft {
   hoses: List<HoseSize> = [],
   splitters: List<Splitter> = [],
   nozzles: List<Nozzle> = [],
-  defined: Set<Text> = Set(),
+  defined: Set<Subject> = Set(),
+}
+  // Every row has been through `define`, which is why none is there twice.
+  claim every size in @hoses { @defined.has(:hose(size.diameter)) }
+  claim every splitter in @splitters { @defined.has(:name(tables.name_key(splitter.name))) }
+  claim every nozzle in @nozzles { @defined.has(:name(tables.name_key(nozzle.name))) }
+  claim every diameter: Positive { @hoses.count(size => size.diameter == diameter) <= 1 }
+  claim every name: Text { entries_named(name, @splitters, @nozzles) <= 1 }
+
+spec fn entries_named(name: Text, splitters: [Splitter], nozzles: [Nozzle]) -> Int {
+  splitters.count(each => each.name == name) + nozzles.count(each => each.name == name)
 }
 
 pub fn parse(text: Str) -> Tables {
+  // No diameter or name has two entries, so no equipment is listed twice.
+  claim if succeeds {
+    every diameter: Positive { result.hoses.count(size => size.diameter == diameter) <= 1 }
+  }
+
+  claim if succeeds {
+    every name: Text { entries_named(name, result.splitters, result.nozzles) <= 1 }
+  }
+
   var draft = Draft {}
   for index, line in text.trim_prefix("\u{feff}").lines() {
     (content, _) = line.cut('#')
@@ -55,45 +77,30 @@ fn Draft.add(edit self, words: [Str]) {
 
   match words {
     ["units", "length", length, "diameter", diameter, "flow", flow, "pressure", pressure] => {
-      @define("'units'")
+      @define(:setting(:units))
       @units = Units { length, diameter, flow, pressure }
     }
     ["friction", "length", length, "flow", flow] => {
-      @define("'friction'")
+      @define(:setting(:friction))
       @friction = FrictionBasis {
         length: read_positive(length, "the length"),
         flow: read_positive(flow, "the flow"),
       }
     }
     ["height", pressure] => {
-      @define("'height'")
+      @define(:setting(:height))
       @pressure_per_height = read(pressure, "the pressure")
     }
     ["round", step] => {
-      @define("'round'")
+      @define(:setting(:round))
       @rounding = read_positive(step, "the step")
     }
-    ["hose", diameter, "coefficient", coefficient, "section", section] => {
-      size = HoseSize {
-        diameter: read_positive(diameter, "the diameter"),
-        coefficient: read(coefficient, "the coefficient"),
-        section: read_positive(section, "the section"),
-      }
-
-      @define("hose {amounts.show(size.diameter)}")
-      @hoses.push(size)
-    }
+    ["hose", diameter, "coefficient", coefficient, "section", section] =>
+      @add_hose(diameter, coefficient, section)
     ["splitter", name, "outlets", outlets, "loss", loss] => @add_splitter(name, outlets, loss, "0")
     ["splitter", name, "outlets", outlets, "loss", loss, "above", above] =>
       @add_splitter(name, outlets, loss, above)
-    ["nozzle", name, "flow", flow, "pressure", pressure] => {
-      @define_name(name)
-      @nozzles.push(Nozzle {
-        name,
-        flow: read_positive(flow, "the flow"),
-        pressure: read_positive(pressure, "the pressure"),
-      })
-    }
+    ["nozzle", name, "flow", flow, "pressure", pressure] => @add_nozzle(name, flow, pressure)
     else => fail BadEntry { message: expected_form(words[0]) }
   }
 }
@@ -101,6 +108,26 @@ fn Draft.add(edit self, words: [Str]) {
 fn expected_form(keyword: Str) -> Text {
   if Entry.from_name(keyword) is some(entry) { return "expected: {entry.form}" }
   "'{keyword}' isn't one of {Entry.all.map(entry => entry.name).join(", ")}"
+}
+
+fn Draft.add_hose(edit self, diameter: Str, coefficient: Str, section: Str) {
+  size = HoseSize {
+    diameter: read_positive(diameter, "the diameter"),
+    coefficient: read(coefficient, "the coefficient"),
+    section: read_positive(section, "the section"),
+  }
+
+  @define(:hose(size.diameter))
+  @hoses.push(size)
+}
+
+fn Draft.add_nozzle(edit self, name: Str, flow: Str, pressure: Str) {
+  @define_name(name)
+  @nozzles.push(Nozzle {
+    name,
+    flow: read_positive(flow, "the flow"),
+    pressure: read_positive(pressure, "the pressure"),
+  })
 }
 
 fn Draft.add_splitter(edit self, name: Str, outlets: Str, loss: Str, above: Str) {
@@ -118,9 +145,20 @@ fn Draft.add_splitter(edit self, name: Str, outlets: Str, loss: Str, above: Str)
 fn read_outlets(text: Str) -> Outlets? { Outlets.of(try text.to_int()) }
 
 // A second entry would silently override the first, or be ignored.
-fn Draft.define(edit self, what: Str) {
-  if @defined.has(what) { fail BadEntry { message: "{what} is given twice" } }
-  @defined.add(what)
+fn Draft.define(edit self, subject: Subject) {
+  if @defined.has(subject) {
+    fail BadEntry { message: "{describe(subject)} is given twice" }
+  }
+
+  @defined.add(subject)
+}
+
+fn describe(subject: Subject) -> Text {
+  match subject {
+    :setting(entry) => "'{entry.name}'"
+    :hose(diameter) => "hose {amounts.show(diameter)}"
+    :name(key) => "the name '{key}'"
+  }
 }
 
 // Splitters and nozzles share their names, and a layout has to be able to spell each one.
@@ -135,7 +173,7 @@ fn Draft.define_name(edit self, name: Str) {
     fail BadEntry { message: "'{name}' already means a height change" }
   }
 
-  @define("the name '{key}'")
+  @define(:name(key))
 }
 
 fn Draft.finish(self) -> Tables {
