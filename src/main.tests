@@ -1,5 +1,7 @@
 // These tests run the real main on a simulated machine.
-import server/scenarios { CommandResult, run_command, start_command }
+import server/scenarios { CommandResult, run_command, start_command, write_file }
+import ./academies
+import ./model
 import ./samples
 
 fn with_tool(scene: fn()) {
@@ -58,5 +60,27 @@ test "a reader that goes away ends the tool with 141" with scenarios {
     process = start_command("-t us fog150")
     process.close_output()
     expect process.wait_for_exit(1m) == 141
+  })
+}
+
+const readme: [u8] = embed "../README.md"
+
+test "the README's example is just what the command prints" with scenarios {
+  text = readme.utf8_lossy()
+  (_, some(example)) =
+    text.cut_text("out/hoselay --tables tables/us.txt ") else panic("there's no command")
+  (layout, some(rest)) = example.cut_text("\n\n```text\n") else panic("there's no page")
+  with_tool(() => {
+    expect run_command("-t us {layout}") == CommandResult { stdout: rest.cut_text("```").0 }
+  })
+}
+
+test "the command prints the model's page for any academy's file" (seed: u64) with scenarios {
+  lesson = academies.lessons(seed)[0]
+  with_tool(() => {
+    write_file("own", lesson.tables_text())
+    run = run_command("-t own '{lesson.layout_text()}'")
+    expect (run.exit_code, run.stderr) == (0, "")
+    expect model.unpadded(run.stdout) == model.page(lesson)
   })
 }

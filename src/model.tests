@@ -18,6 +18,14 @@ pub fn page(lesson: Lesson) -> List<Text> {
   lines + answer_rows(runs, lesson)
 }
 
+// Puts a printed page in that form.
+pub fn unpadded(printed: Str) -> List<Text> {
+  rows = printed.lines().filter(line => not line.is_empty())
+  rows.map(
+    row => row.split_text("  ").map(cell => cell.trim()).filter(cell => cell != "").join("  ")
+  )
+}
+
 // A line, and where it is. `losses` has the loss of each line from the pump to this one's end.
 data Run { label: Text, source: Text, lay: Lay, losses: List<Int> }
 

@@ -1,6 +1,6 @@
 import scan
 import ./academies
-import ./model
+import ./model { unpadded }
 import ./samples
 import ./tables_file
 
@@ -85,14 +85,6 @@ test "a length that's a little off whole sections is refused by any academy" (se
       panic("{hose} was accepted")
     }
   }
-}
-
-// The page's lines with their padding left out, so that two spaces are between columns.
-fn unpadded(page: Str) -> List<Text> {
-  rows = page.lines().filter(line => not line.is_empty())
-  rows.map(
-    row => row.split_text("  ").map(cell => cell.trim()).filter(cell => cell != "").join("  ")
-  )
 }
 
 test "with any academy's tables, the whole page matches a plain model" (seed: u64) {
