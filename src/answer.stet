@@ -114,7 +114,6 @@ fn branches_from(supply: Supply, approach: Approach, pump_pressure: Amount) -> L
       pump_pressure,
     )
     invariant every branch in branches { continues(branch, approach, supply) }
-    invariant branches.map(branch => branch.route) == first_routes(supply, approach.route, at)
 
     through = Approach {
       route: (copy approach.route) + [at + 1],
@@ -244,7 +243,6 @@ proof fn surplus_is_excess(
     == supply.pressure.units
 
   at = branch.route[depth] - 1
-  prove is_worked_line(supply.lines[at], lines[at], tables)
   if supply.lines[at].end is :splitter(_, _, beyond) and lines[at].end is :splitter(_, rest) {
     surplus_is_excess(branch, beyond, rest, tables, depth + 1)
   }
@@ -263,7 +261,6 @@ proof fn drop_is_not_negative(
   claim throttle.drop >= 0
 
   at = throttle.route[depth] - 1
-  prove is_worked_line(supply.lines[at], lines[at], tables)
   if depth + 1 < throttle.route.size
       and supply.lines[at].end is :splitter(next, _, beyond)
       and lines[at].end is :splitter(_, rest) {

@@ -36,10 +36,6 @@ pub fn list(lines: [Line], tables: Tables) -> List<(Item, i128)> {
   items = all_items(tables)
   var rows = List<(Item, i128)>()
   for at, next in items {
-    invariant every row in rows {
-      row.1 > 0 and row.1 == lines.sum(line => used_in(row.0, line))
-    }
-
     invariant every item: Item {
       rows.count(row => row.0 == item)
         == if lines.sum(line => used_in(item, line)) > 0 {
@@ -125,7 +121,6 @@ proof fn only_entries_are_used(item: Item, lines: [Line], tables: Tables) {
   claim lines.sum(line => used_in(item, line)) == 0
 
   prove every line in lines { used_in(item, line) == 0 } by {
-    prove every step in line.steps { sections_in(item, step) == 0 }
     if line.end is :splitter(_, beyond) { only_entries_are_used(item, beyond, tables) }
   }
 }

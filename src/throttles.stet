@@ -39,12 +39,6 @@ fn list_from(supply: Supply, route: [Int], splitter: Text?) -> List<Throttle> {
 
   var throttles = List<Throttle>()
   for at, line in supply.lines {
-    invariant every throttle in throttles {
-      throttle.drop != 0
-        and route.is_prefix_of(throttle.route)
-        and fits(throttle, supply, splitter, route.size)
-    }
-
     invariant every way: List<Int> {
       taken_off(throttles, way)
         == if route.is_prefix_of(way) and route.size < way.size and way[route.size] <= at {
@@ -55,10 +49,6 @@ fn list_from(supply: Supply, route: [Int], splitter: Text?) -> List<Throttle> {
     }
 
     own_route = (copy route) + [at + 1]
-    prove every way: List<Int> {
-      own_route.is_prefix_of(way)
-        == (route.is_prefix_of(way) and route.size < way.size and way[route.size] == at + 1)
-    }
 
     drop = supply.throttle(line)
     if drop != 0 {

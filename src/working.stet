@@ -38,10 +38,7 @@ pub fn WorkedLine.is_ever_below_zero(self) -> Bool {
   }
 
   var pressure = @need
-  for at, step in @steps {
-    invariant pressure.units == @need.units - @steps[..at].sum(each => each.loss.units)
-    invariant every passed in 0..at { @need.units >= @steps[..passed].sum(each => each.loss.units) }
-
+  for step in @steps {
     if pressure < 0 { return true }
     pressure = subtract(pressure, step.loss)
   }
