@@ -52,6 +52,7 @@ test "a splitter may have spare outlets, but not too few" {
   expect refusal("thief(fog150)") == "accepted"
   expect refusal("thief(fog150, fog150, fog150)") == "accepted"
   expect refusal("50x3 wye(fog150, fog150, fog150)") == "6: wye has 2 outlets, but 3 lines"
+  expect refusal("thief(fog150, fog150, fog150, fog150)") == "1: thief has 3 outlets, but 4 lines"
 }
 
 test "a mistake is reported where it is" {
