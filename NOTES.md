@@ -31,5 +31,6 @@
 - A line may have no hose, and may climb further than its hose is long, as with a standpipe.
 - If branches tie, they all set the pressure.
 - An excess that several branches share is throttled once, on the line that feeds them all.
+- The equipment list has hoses, then splitters, then nozzles, each in the order of the tables.
 - A name starts with a letter, goes on with letters, digits or `_ - / .`, and isn't `up` or `down`.
 - Several layout arguments are joined with spaces into one layout.

@@ -79,16 +79,36 @@ repeated for each piece of equipment.
 | `nozzle fog150 flow 150 pressure 100` | What the nozzle is rated for. |
 
 ## What's proved, and what's tested
-These are proved for every layout that gets an answer:
-- The flow in each hose is the sum of the nozzles beyond it.
-- Each friction loss and height change is the formula's exact value, rounded to the nearest step.
-- A branch's demand is its nozzle's pressure plus the losses on the way. The pump pressure is the
-  highest demand, and each branch's excess is the difference.
-- With the pump and the throttles set as worked out, those losses leave every nozzle exactly its
-  rated pressure.
-- Every hose is a whole number of sections, and each item's equipment count is what the layout uses.
+These are proved for any tables, and for every layout that gets an answer:
+- **Flows.** The flow in each hose is the sum of the nozzles beyond it.
+- **Losses.** Each friction loss and height change is the formula's exact value, rounded to the
+  nearest step. A splitter's loss counts just when the flow is over its threshold.
+- **Branches.** There's one for each nozzle, with the route to it and the loss of each line on the
+  way. Its demand is the nozzle's pressure plus those losses. The pump pressure is the highest
+  demand, and each branch's excess is the difference.
+- **Throttles.** With the pump and just the listed throttles set, those losses leave every nozzle
+  exactly its rated pressure. Each throttle is on one of the layout's lines, and lowers the pressure
+  to what that line needs.
+- **The answer's sentences.** There's one for every throttle, however small, and one for each branch
+  with no excess and for no other branch.
+- **Equipment.** The list has every item that the layout uses, once, with its count, and nothing
+  else. Every hose is a whole number of sections, and no splitter has more lines than outlets.
+- **Joining.** Joining like steps keeps a line's length of each size of hose, its climb and its fall.
+- **Below zero.** The test behind the caution is true just if a line's pressure is below zero at its
+  start, or after one of its hoses or height changes.
 
-These are only tested: reading the tables and the shorthand, that a valid layout does get an answer,
-the normalized line reading back as the same layout, which items the equipment list shows, the
-labels and cautions, and putting the figures on the page. The answers for generated layouts are also
-compared with a separate, plain model. A figure that's too large is caught at run time, and refused.
+The proofs start from the tables and the layout as they were read, and stop at figures and lists.
+So these are only tested:
+- that the tables and the shorthand are read as they were meant, and that a valid layout does get an
+  answer
+- that the normalized line reads back as the same layout, and gives the same page
+- the words, labels and figures in each printed row and sentence, that each one reaches the page,
+  and that the caution is printed for the right lines
+- the error messages and the exit codes
+
+For generated academies, each with its own units and tables, the tests compare the whole page, apart
+from its spacing, with a separate, plain model. They also read the printed answer as a crew would,
+and check that each nozzle gets its rating. Those figures have up to 3 decimal places, and their
+splitters nest up to 3 deep. Finer figures and very large layouts have only fixed tests.
+
+A figure that's too large is caught at run time, and refused.
