@@ -1,5 +1,6 @@
 import ./samples
 import ./sketches { Sketch }
+import ./tables_file
 
 fn us(text: Str) -> Lines { parse(text, samples.us()) }
 
@@ -46,6 +47,22 @@ test "a section needn't be a whole number of units" {
 test "equipment has to be in the tables" {
   expect refusal("50x2 fog150") == "4: the tables have no 2 in hose, only 1.5, 1.75, 2.5, 3, 4, 5"
   expect refusal("50x3 upper").starts_with("6: the tables have no 'upper', only wye, thief, ")
+}
+
+// The US tables, with one more nozzle.
+fn with_nozzle(name: Str) -> Tables {
+  tables_file.parse("{samples.us_file.utf8_lossy()}nozzle {name} flow 1 pressure 1")
+}
+
+test "an accent may be typed with its letter, or after it" {
+  spellings = ["D\u{fc}se", "Du\u{308}se"]
+  name = each(spellings)
+  expect normalized(parse(each(spellings), with_nozzle(name))) == name
+}
+
+test "a name may be in a script that writes its vowels as marks" {
+  name = each("नोज़ल", "หัวฉีด", "முனை")
+  expect normalized(parse("50x3 {name}", with_nozzle(name))) == "50x3 {name}"
 }
 
 test "a splitter may have spare outlets, but not too few" {
