@@ -1,3 +1,4 @@
+import unicode
 import ./samples
 import ./sketches { Sketch }
 import ./tables_file
@@ -111,4 +112,36 @@ test "the normalized line has one spelling, and joins like steps" {
 test "the normalized line reads back as the same layout" (sketch: Sketch) {
   lines = us(sketch.shorthand())
   expect us(normalized(lines)) == lines
+}
+
+// Every character that `keep` accepts, in all of Unicode.
+fn chars_where(keep: fn(Char) -> Bool) -> List<Char> {
+  var chars = List<Char>()
+  for code in 0..=0x10ffff {
+    if Char.of(u32(code)) is some(char) and keep(char) { chars.push(char) }
+  }
+
+  chars
+}
+
+// Expects that tables may give a nozzle this name, and that a layout may ask for it in each way.
+fn expect_found(name: Str, spellings: [Text]) {
+  tables = with_nozzle(name)
+  for spelling in spellings {
+    expect normalized(parse("up 5 {spelling},{spelling}", tables)) == "up 5 {name}, {name}"
+  }
+}
+
+test "any letter may be typed whole or in parts, in the tables and in the layout" {
+  for letter in chars_where(char => unicode.is_letter(char) and unicode.nfd("{char}") != "{char}") {
+    spellings: List<Text> = ["{letter}", unicode.nfc("{letter}"), unicode.nfd("{letter}")]
+    for name in spellings { expect_found(name, spellings) }
+  }
+}
+
+test "any mark may follow a letter in a name, but can't start one" {
+  for mark in chars_where(char => unicode.category(char).label.starts_with("M")) {
+    expect_found("up{mark}", ["up{mark}"])
+    expect with_nozzle("{mark}up") fails tables_file.BadTables { .. }
+  }
 }
