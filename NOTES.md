@@ -32,5 +32,6 @@
 - If branches tie, they all set the pressure.
 - An excess that several branches share is throttled once, on the line that feeds them all.
 - The equipment list has hoses, then splitters, then nozzles, each in the order of the tables.
-- A name starts with a letter, goes on with letters, digits or `_ - / .`, and isn't `up` or `down`.
+- A name starts with a letter, goes on with letters, combining marks, 0 to 9 or `_ - / .`, and isn't
+  `up` or `down`. Accents count, whether they're typed with their letters or after them.
 - Several layout arguments are joined with spaces into one layout.

@@ -30,6 +30,9 @@ pub data Tables {
 // Names are the same in upper and lower case.
 pub fn name_key(name: Str) -> Text { unicode.name_key(name) }
 
+// A mark is part of the letter before it, as an accent is, or a vowel in Hindi or Thai.
 pub fn is_name_char(char: Char) -> Bool {
-  unicode.is_letter(char) or char is '0'..='9' | '_' | '-' | '/' | '.'
+  unicode.is_letter(char)
+    or unicode.category(char) is :nonspacing_mark | :spacing_mark | :enclosing_mark
+    or char is '0'..='9' | '_' | '-' | '/' | '.'
 }
