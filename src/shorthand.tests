@@ -66,6 +66,11 @@ test "a name may be in a script that writes its vowels as marks" {
   expect normalized(parse("50x3 {name}", with_nozzle(name))) == "50x3 {name}"
 }
 
+test "a Turkish name may be typed in capitals" {
+  expect normalized(parse("SİS", with_nozzle("sis"))) == "sis"
+  expect normalized(parse("FISKİYE", with_nozzle("fıskiye"))) == "fıskiye"
+}
+
 test "a splitter may have spare outlets, but not too few" {
   expect refusal("thief(fog150)") == "accepted"
   expect refusal("thief(fog150, fog150, fog150)") == "accepted"
