@@ -150,3 +150,17 @@ test "any mark may follow a letter in a name, but can't start one" {
     expect with_nozzle("{mark}up") fails tables_file.BadTables { .. }
   }
 }
+
+// Unicode's default rules leave out that Turkish and Azerbaijani pair i with İ.
+fn other_cases(letter: Char) -> List<Text> {
+  turkish: List<Text> = if letter is 'i' | 'İ' { ["i", "İ"] } else { [] }
+  turkish + [unicode.upper("{letter}"), unicode.lower("{letter}"), "{unicode.title_char(letter)}"]
+}
+
+fn has_case(char: Char) -> Bool { unicode.is_upper(char) or unicode.is_lower(char) }
+
+test "any letter may be typed in either case" {
+  for letter in chars_where(char => unicode.is_letter(char) and has_case(char)) {
+    expect_found("q{letter}", other_cases(letter).map(other => "q{other}"))
+  }
+}
