@@ -34,4 +34,5 @@
 - The equipment list has hoses, then splitters, then nozzles, each in the order of the tables.
 - A name starts with a letter, goes on with letters, combining marks, 0 to 9 or `_ - / .`, and isn't
   `up` or `down`. Accents count, whether they're typed with their letters or after them.
+- In a name, i, I and Turkish ı and İ are all one letter, so two names can't differ only in those.
 - Several layout arguments are joined with spaces into one layout.

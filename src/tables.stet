@@ -27,8 +27,12 @@ pub data Tables {
   nozzles: List<Nozzle>,
 }
 
-// Names are the same in upper and lower case.
-pub fn name_key(name: Str) -> Text { unicode.name_key(name) }
+// Names are the same in upper and lower case. Turkish pairs i with İ and ı with I, so all four
+// count as one letter.
+pub fn name_key(name: Str) -> Text {
+  folded = unicode.nfd(unicode.name_key(name))
+  unicode.nfc(folded.replace("ı", "i").replace("i\u{307}", "i"))
+}
 
 // A mark is part of the letter before it, as an accent is, or a vowel in Hindi or Thai.
 pub fn is_name_char(char: Char) -> Bool {

@@ -58,6 +58,13 @@ test "nothing can be given twice" {
   expect refusal("splitter FOG outlets 2 loss 0") == "line 7: the name 'fog' is given twice"
 }
 
+test "two names can't be ones that a layout might spell alike" {
+  (first, second) = each(("D\u{fc}se", "DU\u{308}SE"), ("ısı", "isi"), ("sis", "SİS"))
+  both = entries + ["nozzle {first} flow 1 pressure 1", "splitter {second} outlets 2 loss 0"]
+  expect verdict(both).starts_with("line 8: the name ")
+  expect verdict(both).ends_with(" is given twice")
+}
+
 test "a wrong entry is refused, with its line" {
   expect refusal("pump 5")
     == "line 7: 'pump' isn't one of units, friction, height, round, hose, splitter, nozzle"
