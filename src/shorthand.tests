@@ -1,6 +1,7 @@
 import unicode
 import ./samples
 import ./sketches { Sketch }
+import ./tables { HoseSize, Nozzle }
 import ./tables_file
 
 fn us(text: Str) -> Lines { parse(text, samples.us()) }
@@ -163,4 +164,31 @@ test "any letter may be typed in either case" {
   for letter in chars_where(char => unicode.is_letter(char) and has_case(char)) {
     expect_found("q{letter}", other_cases(letter).map(other => "q{other}"))
   }
+}
+
+// The parser's claims allow it to pick any row of the tables, so these two tests say which.
+test "a name finds just its own row, and never one that's like it" {
+  names = ["tip", "tip1", "tip1-1/8", "tip11/8", "tip1.", "t\u{ed}p", "xtip", "ti"]
+  wanted = each(names)
+  var tables = samples.us()
+  tables.nozzles = names.map(name => Nozzle { name: "n{name}", flow: 1, pressure: 1 })
+  tables.splitters = names.map(name => Splitter { name: "s{name}", outlets: 2, loss: 0, above: 0 })
+  expect normalized(parse("s{wanted}(n{wanted})", tables)) == "s{wanted}(n{wanted})"
+
+  tables.splitters.retain(splitter => splitter.name != "s{wanted}")
+  expect parse("s{wanted}(ntip)", tables) fails ParseError { offset: 0, .. }
+  tables.nozzles.retain(nozzle => nozzle.name != "n{wanted}")
+  expect parse("n{wanted}", tables) fails ParseError { offset: 0, .. }
+}
+
+test "a diameter finds just its own row, and never one that's near it" {
+  diameters: List<Positive> = [2, 2.000000001, 1.999999999, 2.5, 20, 0.2]
+  wanted = each(diameters)
+  line = "50x{show(wanted)} fog150"
+  var tables = samples.us()
+  tables.hoses = diameters.map(diameter => HoseSize { diameter, coefficient: 1, section: 50 })
+  expect normalized(parse(line, tables)) == line
+
+  tables.hoses.retain(size => size.diameter != wanted)
+  expect parse(line, tables) fails ParseError { offset: 3, .. }
 }
