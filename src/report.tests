@@ -1,3 +1,4 @@
+import arrays
 import scan
 import ./academies
 import ./model { unpadded }
@@ -178,5 +179,58 @@ test "each splitter is listed with its own outlets, however many of them are use
     ["1 x", "thief splitter (3 outlets)"],
     ["1 x", "manifold splitter (4 outlets)"],
     ["2 x", "fog150 nozzle (150 gpm at 100 psi)"],
+  ]
+}
+
+// Any figure that the program reads, in billionths.
+type Billionths = Int where it > 0
+
+fn nine_places(billionths: Int) -> Text {
+  "{billionths / 1_000_000_000}.{(billionths % 1_000_000_000).zero_pad(9)}"
+}
+
+// Tables that round nothing, where a unit of height costs a unit of pressure and hose costs none.
+fn exact_tables(entries: [Text]) -> Tables {
+  constants: List<Text> = [
+    "units length m diameter mm flow L/min pressure bar",
+    "friction length 1 flow 1",
+    "height 1",
+    "round 0.000000001",
+  ]
+  tables_file.parse((constants + entries).join("\n"))
+}
+
+test "the normalized line keeps every digit of any figure" (figures: [Billionths; 4]) {
+  [length, diameter, climb, fall] = arrays.map(figures, figure => nine_places(figure))
+  tables = exact_tables([
+    "hose {diameter} coefficient 0 section 0.000000001",
+    "nozzle n flow 1 pressure 1",
+  ])
+  line = shorthand.normalized(shorthand.parse("{length}x{diameter} +{climb} -{fall} n", tables))
+  expect line
+    == "{length.without_trailing_zeros()}x{diameter.without_trailing_zeros()}"
+      + " up {climb.without_trailing_zeros()} down {fall.without_trailing_zeros()} n"
+}
+
+// Every claim about an answer would hold of code that refused the layout as too large.
+test "a layout is answered exactly, unless a result doesn't fit" (figures: [Billionths; 4]) {
+  [first_flow, second_flow, pressure, climb] = figures
+  tables = exact_tables([
+    "hose 1 coefficient 0 section 1",
+    "nozzle a flow {nine_places(first_flow)} pressure {nine_places(pressure)}",
+    "nozzle b flow {nine_places(second_flow)} pressure {nine_places(pressure)}",
+  ])
+  layout = "1x1 up {nine_places(climb)} a, b"
+  sums = (pressure.checked_add(climb), first_flow.checked_add(second_flow))
+  (some(demand), some(flow)) = sums else {
+    expect printed(layout, tables) fails amounts.TooLarge {}
+    return
+  }
+
+  total = nine_places(flow).without_trailing_zeros()
+  expect rows_under("ANSWER", printed(layout, tables)) == [
+    ["Pump pressure: {nine_places(demand)} bar at {total} L/min"],
+    ["Branch L1 (a) sets the pressure."],
+    ["Throttle L2 at the pump by {nine_places(climb)} bar, down to {nine_places(pressure)} bar."],
   ]
 }
