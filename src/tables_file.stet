@@ -36,20 +36,23 @@ type Draft {
   claim every splitter in @splitters { @defined.has(:name(tables.name_key(splitter.name))) }
   claim every nozzle in @nozzles { @defined.has(:name(tables.name_key(nozzle.name))) }
   claim every diameter: Positive { @hoses.count(size => size.diameter == diameter) <= 1 }
-  claim every name: Text { entries_named(name, @splitters, @nozzles) <= 1 }
+  claim every key: Text { entries_with_key(key, @splitters, @nozzles) <= 1 }
 
-spec fn entries_named(name: Text, splitters: [Splitter], nozzles: [Nozzle]) -> Int {
-  splitters.count(each => each.name == name) + nozzles.count(each => each.name == name)
+// How many entries a layout could mean by a name that has this key.
+spec fn entries_with_key(key: Text, splitters: [Splitter], nozzles: [Nozzle]) -> Int {
+  splitters.count(each => tables.name_key(each.name) == key)
+    + nozzles.count(each => tables.name_key(each.name) == key)
 }
 
 pub fn parse(text: Str) -> Tables {
-  // No diameter or name has two entries, so no equipment is listed twice.
+  // No diameter or name has two entries, however it's spelled. So no entry hides another, and no
+  // equipment is listed twice.
   claim if succeeds {
     every diameter: Positive { result.hoses.count(size => size.diameter == diameter) <= 1 }
   }
 
   claim if succeeds {
-    every name: Text { entries_named(name, result.splitters, result.nozzles) <= 1 }
+    every key: Text { entries_with_key(key, result.splitters, result.nozzles) <= 1 }
   }
 
   var draft = Draft {}
@@ -163,6 +166,12 @@ fn describe(subject: Subject) -> Text {
 
 // Splitters and nozzles share their names, and a layout has to be able to spell each one.
 fn Draft.define_name(edit self, name: Str) {
+  claim if succeeds {
+    entries_with_key(tables.name_key(name), @splitters, @nozzles) == 0
+  }
+
+  claim if succeeds { @defined.has(:name(tables.name_key(name))) }
+
   chars = name.char_list()
   if not unicode.is_letter(chars[0]) or not chars.all(tables.is_name_char) {
     fail BadEntry { message: "a name is a letter, and then letters, digits or any of _ - / ." }
