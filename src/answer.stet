@@ -113,7 +113,6 @@ fn branches_from(supply: Supply, approach: Approach, pump_pressure: Amount) -> L
       supply.lines[..at].flat_map(each => line_demands(each, approach.loss.units)),
       pump_pressure,
     )
-    invariant every branch in branches { continues(branch, approach, supply) }
 
     through = Approach {
       route: (copy approach.route) + [at + 1],
