@@ -1,12 +1,22 @@
 # Notes
 
 ## Open questions about the spec
-- **How does the academy round?** The spec doesn't say. Each friction loss and height change is
-  rounded to the step in the tables, and those figures are then added, so that a student can check
-  every printed sum. On a long branch, this can differ from rounding once at the end, and it can
-  turn a near tie into a tie. A finer step narrows the gap.
-- **What if a layout falls so far that it needs less than no pressure?** The figure is printed as
-  it comes out, with a caution. The same caution is given for a crest on the way to a low nozzle.
+- **How does the academy round, and may rounding decide which branch sets the pressure?** The spec
+  doesn't say. Each friction loss and height change is rounded to the step in the tables, and those
+  figures are then added, so that a student can check every printed sum. That can turn a near tie
+  into a tie, or reverse it. With tables/us.txt, `300x3 150x1.5 fog125, 150x3 150x1.75 up 10 fog150`
+  needs exactly 160 and 160.0125 psi, but prints 160.1 and 160.0, and so throttles L2. A finer step
+  narrows the gap. The alternative is to round once at the end, and then a printed sum may not
+  add up.
+- **Should a line that works out below zero pressure get an answer?** Today the figures are printed
+  as they come out, with a caution and exit code 0, though no crew could use them. With
+  tables/us.txt:
+  - `up 300 down 220 fog150` is pumped at 140 psi, but it takes 150 to reach the crest.
+  - `fog250, down 220 fog150` throttles L2 down to -10 psi.
+  - `1000x1.75 down 600 fog150` gets the caution and `down 600 1000x1.75 fog150` doesn't, since
+    steps are taken in order, and there's no way to say that a hose runs down the slope.
+
+  The alternatives are to refuse such a layout, or to pump for the crest and throttle at the nozzle.
 - **Do the academy's layouts ever join up again,** as twin lines into a siamese do? The spec says
   that a layout is a tree, so there's no way to write that.
 
@@ -14,7 +24,8 @@
 1. The flow in a hose is the sum of the nozzles beyond it.
 2. A hose's friction loss is the academy's coefficient times its length times its flow squared.
 3. The most demanding branch sets the pump pressure, and each other branch shows its excess.
-4. With the pump and the throttles set as the answer says, no nozzle is starved or overpressured.
+4. With the pump and the throttles set as the answer says, no nozzle is starved or overpressured,
+   unless the answer has a caution.
 5. A length that isn't a whole number of sections is refused, and never rounded.
 6. The equipment list is just what it takes to build the layout.
 7. The normalized line describes the same layout, and so gives the same exercise.
@@ -32,7 +43,8 @@
 - If branches tie, they all set the pressure.
 - An excess that several branches share is throttled once, on the line that feeds them all.
 - The equipment list has hoses, then splitters, then nozzles, each in the order of the tables.
-- A name starts with a letter, goes on with letters, combining marks, 0 to 9 or `_ - / .`, and isn't
-  `up` or `down`. Accents count, whether they're typed with their letters or after them.
+- A name starts with a letter, goes on with letters, combining marks, 0 to 9 or `_ - / .`, and
+  isn't `up` or `down`. Accents count, whether they're typed with their letters or after them.
 - In a name, i, I and Turkish ı and İ are all one letter, so two names can't differ only in those.
-- Several layout arguments are joined with spaces into one layout.
+- Several layout arguments are joined with spaces into one layout. If `--tables` is given twice, the
+  last one counts.

@@ -47,7 +47,7 @@ ANSWER
 ```
 
 It exits with 1 for a mistake in the layout, 2 for wrong tables or options, and 3 if it can't write
-its output.
+its output. A closed pipe ends it quietly with 141.
 
 ## The shorthand
 Write each line in the order that the water flows. Names come from the tables, in either case.
@@ -85,14 +85,16 @@ These are proved for any tables, and for every layout that gets an answer:
   nearest step. A splitter's loss counts just when the flow is over its threshold.
 - **Branches.** There's one for each nozzle, with the route to it and the loss of each line on the
   way. Its demand is the nozzle's pressure plus those losses. The pump pressure is the highest
-  demand, and each branch's excess is the difference.
+  demand, and each branch's excess is the difference. The losses are the rounded ones, so in a near
+  tie the highest demand may not be the one that exact figures would give.
 - **Throttles.** With the pump and just the listed throttles set, those losses leave every nozzle
   exactly its rated pressure. Each throttle is on one of the layout's lines, and lowers the pressure
-  to what that line needs.
+  to what that line needs. That's only arithmetic, so heed any caution on the page.
 - **The answer's sentences.** There's one for every throttle, however small, and one for each branch
   with no excess and for no other branch.
 - **Equipment.** The list has every item that the layout uses, once, with its count, and nothing
   else. Every hose is a whole number of sections, and no splitter has more lines than outlets.
+- **Tables.** No diameter or name has two entries. Which spellings count as one name is only tested.
 - **Joining.** Joining like steps keeps a line's length of each size of hose, its climb and its fall.
 - **Below zero.** The test behind the caution is true just if a line's pressure is below zero at its
   start, or after one of its hoses or height changes.
@@ -109,6 +111,7 @@ So these are only tested:
 For generated academies, each with its own units and tables, the tests compare the whole page, apart
 from its spacing, with a separate, plain model. They also read the printed answer as a crew would,
 and check that each nozzle gets its rating. Those figures have up to 3 decimal places, and their
-splitters nest up to 3 deep. Finer figures and very large layouts have only fixed tests.
+splitters nest up to 3 deep. Figures of any size, with all 9 places, are generated for two small
+layouts, which have no friction loss. Very large layouts have only fixed tests.
 
 A figure that's too large is caught at run time, and refused.
