@@ -1,4 +1,3 @@
-import arrays
 import scan
 import ./academies
 import ./model { unpadded }
@@ -201,7 +200,7 @@ fn exact_tables(entries: [Text]) -> Tables {
 }
 
 test "the normalized line keeps every digit of any figure" (figures: [Billionths; 4]) {
-  [length, diameter, climb, fall] = arrays.map(figures, figure => nine_places(figure))
+  [length, diameter, climb, fall] = figures.map(nine_places) else panic("there are four")
   tables = exact_tables([
     "hose {diameter} coefficient 0 section 0.000000001",
     "nozzle n flow 1 pressure 1",
