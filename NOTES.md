@@ -1,13 +1,6 @@
 # Notes
 
 ## Open questions about the spec
-- **How does the academy round, and may rounding decide which branch sets the pressure?** The spec
-  doesn't say. Each friction loss and height change is rounded to the step in the tables, and those
-  figures are then added, so that a student can check every printed sum. That can turn a near tie
-  into a tie, or reverse it. With tables/us.txt, `300x3 150x1.5 fog125, 150x3 150x1.75 up 10 fog150`
-  needs exactly 160 and 160.0125 psi, but prints 160.1 and 160.0, and so throttles L2. A finer step
-  narrows the gap. The alternative is to round once at the end, and then a printed sum may not
-  add up.
 - **Should a line that works out below zero pressure get an answer?** Today the figures are printed
   as they come out, with a caution and exit code 0, though no crew could use them. With
   tables/us.txt:
@@ -17,8 +10,6 @@
     steps are taken in order, and there's no way to say that a hose runs down the slope.
 
   The alternatives are to refuse such a layout, or to pump for the crest and throttle at the nozzle.
-- **Do the academy's layouts ever join up again,** as twin lines into a siamese do? The spec says
-  that a layout is a tree, so there's no way to write that.
 
 ## Rules that must always hold
 1. The flow in a hose is the sum of the nozzles beyond it.
@@ -34,6 +25,9 @@
 - There are no built-in tables, and no table entry has a default or can be given twice.
 - A number has at most 9 decimal places. A number or a result above about 9.2 billion is refused.
 - Lengths, heights, diameters, flows and nozzle pressures have to be more than 0.
+- Each friction loss and height change is rounded and then added, so that a student can check every
+  sum. Those printed figures decide which branch sets the pressure, even in a near tie that exact
+  figures would settle the other way.
 - A half step of friction or height rounds away from zero. Nozzle pressures and splitter losses are
   used as the tables give them, unrounded.
 - Each length is checked for whole sections as it's written, so `25x3 25x3` is refused. Then hoses of

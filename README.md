@@ -63,6 +63,9 @@ Write each line in the order that the water flows. Names come from the tables, i
 In the exercise, L1 is the pump's first line, and L1.2 is the second line from L1's splitter. A
 branch is the whole way from the pump to a nozzle, and has the name of its last line.
 
+A layout is a tree, so there's no way to write lines that join up again, as twin lines into a
+siamese do.
+
 ## The tables
 Copy [tables/us.txt](tables/us.txt) or [tables/metric.txt](tables/metric.txt), and put in your own
 figures. `#` starts a comment. The first four lines below are needed once each, and the others are
