@@ -38,6 +38,87 @@ test "a mistake in the layout is pointed out, and no exercise is printed" with s
   })
 }
 
+// What the command gives for a layout that's below zero in `line`.
+fn below_zero(line: Str, place: Str, pressure: Str) -> CommandResult {
+  stderr = "hoselay: {line} works out below zero pressure {place}: {pressure}\n"
+  CommandResult { exit_code: 1, stderr }
+}
+
+test "a layout that can't be pumped is refused" with scenarios {
+  with_tool(() => {
+    expect run_command("-t us '400x2.5 up 300 300x2.5 down 290 fog250'")
+      == below_zero("L1", "after height change 1 (up 300 ft)", "-7.5 psi")
+    expect run_command("-t us '200x3 wye(150x1.75 fog150, 300x2.5 down 200 tip1-1/8)'")
+      == below_zero("L1.2", "at its start", "-7.9 psi")
+    expect run_command("-t us '300x2.5 down 200 tip1-1/8'")
+      == below_zero("L1", "at its start", "-7.9 psi")
+    expect run_command("-t us '400x2.5 up 300 300x2.5 down 275.2 fog250'")
+      == below_zero("L1", "after height change 1 (up 300 ft)", "-0.1 psi")
+    expect run_command("-t us '200x2.5 fog250, 1000x1.75 down 10 300x2.5 down 250 fog150'")
+      == below_zero("L2", "after height change 1 (down 10 ft)", "-11.5 psi")
+  })
+}
+
+test "a hose down a hillside gets its page, with no caution" with scenarios {
+  with_tool(() => {
+    expect run_command("-t us '400x1.75 down 120 tip7/8'") == CommandResult {
+      stdout: """
+        LAYOUT
+          400x1.75 down 120 tip7/8
+
+        EQUIPMENT
+          8 x  1.75 in hose (50 ft section)
+          1 x  tip7/8 nozzle (160 gpm at 50 psi)
+
+        STEP 1. Add up the nozzles beyond each line
+          L1  pump to tip7/8  160 gpm
+
+        STEP 2. Find the pressure lost in each line
+          Friction loss = coefficient x (length / 100 ft) x (flow / 100 gpm)^2
+          Friction and height are rounded to the nearest 0.1 psi.
+
+          L1  400 ft of 1.75 in hose  15.5 x (400/100) x (160/100)^2  158.7 psi
+              down 120 ft             0.5 x -120                      -60.0 psi
+              total                                                    98.7 psi
+
+        STEP 3. Add up each branch, from the pump to its nozzle
+          Branch  Nozzle  Nozzle + line losses     Demand   Excess
+          L1      tip7/8  50.0 + 98.7           148.7 psi  0.0 psi
+
+        ANSWER
+          Pump pressure: 148.7 psi at 160 gpm
+          Branch L1 (tip7/8) sets the pressure.
+          Nothing needs throttling.
+
+        """,
+    }
+  })
+}
+
+test "a crest at exactly zero, or a throttled line down a hillside, is answered" with scenarios {
+  with_tool(() => {
+    crest = run_command("-t us '400x2.5 up 300 300x2.5 down 275 fog250'")
+    expect crest.exit_code == 0
+    expect crest.stdout.ends_with("""
+      ANSWER
+        Pump pressure: 200.0 psi at 250 gpm
+        Branch L1 (fog250) sets the pressure.
+        Nothing needs throttling.
+
+      """)
+
+    hillside = run_command("-t us '200x2.5 fog250, 500x2.5 100x1.75 down 300 fog150'")
+    expect hillside.exit_code == 0
+    expect hillside.stdout.ends_with("""
+      ANSWER
+        Pump pressure: 125.0 psi at 400 gpm
+        Branch L1 (fog250) sets the pressure.
+        Throttle L2 at the pump by 117.6 psi, down to 7.4 psi.
+
+      """)
+  })
+}
+
 test "tables that are missing or wrong end with 2" with scenarios {
   with_tool(() => {
     expect run_command("-t x fog150")
