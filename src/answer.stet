@@ -3,7 +3,7 @@ import ./amounts { Amount, add, subtract }
 import ./layout { Line, Lines }
 import ./tables { Nozzle, Tables }
 import ./throttles { Throttle, fits, surplus, taken_off }
-import ./working { Supply, WorkedLine, is_worked, is_worked_line }
+import ./working { Supply, WorkedLine, WorkedStep, is_worked, is_worked_line }
 
 pub data Answer { pump: Supply, branches: List<Branch>, throttles: List<Throttle> }
 
@@ -66,6 +66,11 @@ pub fn solve(lines: Lines, tables: Tables) -> Answer {
     every throttle in result.throttles {
       throttle.drop > 0 and fits(throttle, result.pump, none, 0)
     }
+  }
+
+  // Nobody is told to set the pump or a throttle below zero.
+  claim if succeeds {
+    result.pump.pressure >= 0 and every throttle in result.throttles { throttle.pressure >= 0 }
   }
 
   pump = working.work(lines, tables)
@@ -194,7 +199,8 @@ spec fn are_listed(branches: [Branch], wanted: [Int], pump_pressure: Amount) -> 
 }
 
 // Follows the water forward from `pressure`, through each throttle, hose, slope and splitter. No
-// throttle may have to add pressure, and each nozzle has to get just what it's rated for.
+// throttle may have to add pressure, the water has to get into each line and past each height
+// change, and each nozzle has to get just what it's rated for.
 spec fn feeds_every_nozzle(supply: Supply, pressure: Int) -> Bool {
   every line in supply.lines {
     supply.pressure >= line.need
@@ -204,9 +210,15 @@ spec fn feeds_every_nozzle(supply: Supply, pressure: Int) -> Bool {
 
 spec fn feeds_line(line: WorkedLine, pressure: Int) -> Bool {
   left = pressure - line.steps.sum(step => step.loss.units)
-  match line.end {
+  pressure >= 0 and clears_every_height(line.steps, pressure) and match line.end {
     :nozzle(nozzle) => left == nozzle.pressure.units
     :splitter(_, loss, beyond) => feeds_every_nozzle(beyond, left - loss.units)
+  }
+}
+
+spec fn clears_every_height(steps: [WorkedStep], pressure: Int) -> Bool {
+  every at in 0..steps.size {
+    steps[at].step is :hose(_) or steps[..at + 1].sum(step => step.loss.units) <= pressure
   }
 }
 

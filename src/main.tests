@@ -156,12 +156,17 @@ test "the README's example is just what the command prints" with scenarios {
   })
 }
 
-test "the command prints the model's page for any academy's file" (seed: u64) with scenarios {
-  lesson = academies.lessons(seed)[0]
-  with_tool(() => {
-    write_file("own", lesson.tables_text())
-    run = run_command("-t own '{lesson.layout_text()}'")
-    expect (run.exit_code, run.stderr) == (0, "")
-    expect model.unpadded(run.stdout) == model.page(lesson)
-  })
+test "the command gives the model's page or refusal, for any academy" (seed: u64) with scenarios {
+  with_tool(
+    () => for lesson in academies.lessons(seed) {
+      write_file("own", lesson.tables_text())
+      run = run_command("-t own '{lesson.layout_text()}'")
+      if model.refusal(lesson) is some(reason) {
+        expect run == CommandResult { exit_code: 1, stderr: "hoselay: {reason}\n" }
+      } else {
+        expect (run.exit_code, run.stderr) == (0, "")
+        expect model.unpadded(run.stdout) == model.page(lesson)
+      }
+    }
+  )
 }

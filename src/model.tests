@@ -232,41 +232,62 @@ fn demand_rows(runs: [Run], academy: Academy) -> List<Text> {
   rows
 }
 
+// What the throttle at the start of this line takes off, or 0 if it has none.
+fn Run.drop(self, runs: [Run]) -> Int {
+  (feeder, own_number) = @label.cut_last('.')
+  shared_excess(@label, runs) - if own_number is none { 0 } else { shared_excess(feeder, runs) }
+}
+
+// The pressure where this line starts, after any throttle on it.
+fn Run.start_pressure(self, runs: [Run]) -> Int {
+  pump_pressure(runs) - @losses[..@losses.size - 1].sum() - shared_excess(@label, runs)
+}
+
 fn answer_rows(runs: [Run], lesson: Lesson) -> List<Text> {
   academy = lesson.academy
   pump = pump_pressure(runs)
-  var setters = List<Text>(), throttles = List<Text>(), cautions = List<Text>()
+  var setters = List<Text>(), throttles = List<Text>()
   for run in runs {
     if run.nozzle() is some(nozzle) and run.demand() == pump {
       setters.push("Branch {run.label} ({nozzle.name}) sets the pressure.")
     }
 
-    (feeder, own_number) = run.label.cut_last('.')
-    taken_earlier = if own_number is none { 0 } else { shared_excess(feeder, runs) }
-    drop = shared_excess(run.label, runs) - taken_earlier
-    var pressure = pump - run.losses[..run.losses.size - 1].sum() - taken_earlier - drop
+    drop = run.drop(runs)
     if drop > 0 {
-      setting = "by {academy.pressure(drop)}, down to {academy.pressure(pressure)}"
+      setting = "by {academy.pressure(drop)}, down to {academy.pressure(run.start_pressure(runs))}"
       throttles.push("Throttle {run.label} at the {run.source} {setting}.")
-    }
-
-    var lowest = pressure
-    for part in joined_parts(run.lay) {
-      pressure -= part_loss(part, flow(run.lay), academy)
-      lowest = min(lowest, pressure)
-    }
-
-    if lowest < 0 {
-      cautions.push(
-        "Caution: {run.label} works out below zero pressure ahead of a fall"
-          + ", where real hose would collapse."
-      )
     }
   }
 
   if throttles.is_empty() { throttles.push("Nothing needs throttling.") }
   pump_row = "Pump pressure: {academy.pressure(pump)} at {academy.flow(lesson.lays.sum(flow))}"
-  [pump_row] + setters + throttles + cautions
+  [pump_row] + setters + throttles
+}
+
+// Why the layout gets no page, if the pressure is below zero at a place where it counts.
+pub fn refusal(lesson: Lesson) -> Text? {
+  academy = lesson.academy
+  runs = runs_from(lesson.lays, "L", "pump", [], academy)
+  for run in runs {
+    var pressure = run.start_pressure(runs)
+    var places: List<(Text, Int)> = [("at its start", pressure)]
+    for part in joined_parts(run.lay) {
+      pressure -= part_loss(part, flow(run.lay), academy)
+      change = match part {
+        :hose(_, _) => continue
+        :up(height) => "up {academy.length(height)}"
+        :down(height) => "down {academy.length(height)}"
+      }
+
+      places.push(("after height change {places.size} ({change})", pressure))
+    }
+
+    if places.first_where(each => each.1 < 0) is some((place, there)) {
+      return "{run.label} works out below zero pressure {place}: {academy.pressure(there)}"
+    }
+  }
+
+  none
 }
 
 fn Academy.length(self, length: Int) -> Text { "{number(length)} {@length_unit}" }
