@@ -1,25 +1,19 @@
 # Notes
 
 ## Open questions about the spec
-- **Should a line that works out below zero pressure get an answer?** Today the figures are printed
-  as they come out, with a caution and exit code 0, though no crew could use them. With
-  tables/us.txt:
-  - `up 300 down 220 fog150` is pumped at 140 psi, but it takes 150 to reach the crest.
-  - `fog250, down 220 fog150` throttles L2 down to -10 psi.
-  - `1000x1.75 down 600 fog150` gets the caution and `down 600 1000x1.75 fog150` doesn't, since
-    steps are taken in order, and there's no way to say that a hose runs down the slope.
-
-  The alternatives are to refuse such a layout, or to pump for the crest and throttle at the nozzle.
+None.
 
 ## Rules that must always hold
 1. The flow in a hose is the sum of the nozzles beyond it.
 2. A hose's friction loss is the academy's coefficient times its length times its flow squared.
 3. The most demanding branch sets the pump pressure, and each other branch shows its excess.
-4. With the pump and the throttles set as the answer says, no nozzle is starved or overpressured,
-   unless the answer has a caution.
+4. With the pump and the throttles set as the answer says, no nozzle is starved or overpressured.
 5. A length that isn't a whole number of sections is refused, and never rounded.
 6. The equipment list is just what it takes to build the layout.
 7. The normalized line describes the same layout, and so gives the same exercise.
+8. A layout is refused as below zero just when the pressure is below zero at the start of a line,
+   after any throttle on it, or after a height change. So no page gives a pump or throttle setting
+   below zero.
 
 ## Other rules
 - There are no built-in tables, and no table entry has a default or can be given twice.

@@ -46,8 +46,8 @@ ANSWER
   Throttle L1.2 at the wye by 18.1 psi, down to 134.2 psi.
 ```
 
-It exits with 1 for a mistake in the layout, 2 for wrong tables or options, and 3 if it can't write
-its output. A closed pipe ends it quietly with 141.
+It exits with 1 for a layout that has a mistake or works out below zero, 2 for wrong tables or
+options, and 3 if it can't write its output. A closed pipe ends it quietly with 141.
 
 ## The shorthand
 Write each line in the order that the water flows. Names come from the tables, in either case.
@@ -65,6 +65,22 @@ branch is the whole way from the pump to a nozzle, and has the name of its last 
 
 A layout is a tree, so there's no way to write lines that join up again, as twin lines into a
 siamese do.
+
+## Layouts that work out below zero
+A height change happens along the hose written before it, back to the previous height change or the
+start of its line. So the pressure counts at just these places: where each line starts, after any
+throttle on it, and after each height change. Those pressures come from the rounded figures that the
+page would print, after like steps are joined, with the pump and the throttles set as the answer
+would say.
+
+If any is below zero, the layout is refused with exit code 1, and no page. Exactly zero is allowed,
+and a mistake in the shorthand is reported first. The message gives the first such place in the first
+such line, in the order of STEP 1. For `400x2.5 up 300 300x2.5 down 290 fog250`, it's:
+
+    hoselay: L1 works out below zero pressure after height change 1 (up 300 ft): -7.5 psi
+
+The program never raises the pump pressure to clear a crest, or throttles at a nozzle. So it refuses
+a layout that a crew could only pump in one of those ways.
 
 ## The tables
 Copy [tables/us.txt](tables/us.txt) or [tables/metric.txt](tables/metric.txt), and put in your own
@@ -92,29 +108,32 @@ These are proved for any tables, and for every layout that gets an answer:
   tie the highest demand may not be the one that exact figures would give.
 - **Throttles.** With the pump and just the listed throttles set, those losses leave every nozzle
   exactly its rated pressure. Each throttle is on one of the layout's lines, and lowers the pressure
-  to what that line needs. That's only arithmetic, so heed any caution on the page.
+  to what that line needs. The water gets into each line and past each height change without going
+  below zero, and neither the pump nor a throttle is set below zero.
 - **The answer's sentences.** There's one for every throttle, however small, and one for each branch
   with no excess and for no other branch.
 - **Equipment.** The list has every item that the layout uses, once, with its count, and nothing
   else. Every hose is a whole number of sections, and no splitter has more lines than outlets.
 - **Tables.** No diameter or name has two entries. Which spellings count as one name is only tested.
 - **Joining.** Joining like steps keeps a line's length of each size of hose, its climb and its fall.
-- **Below zero.** The test behind the caution is true just if a line's pressure is below zero at its
-  start, or after one of its hoses or height changes.
+
+The refusal is proved too, for any layout whose flows and losses aren't too large to work out. It's
+refused as below zero just when one of the places above is below zero. The line, the place and the
+pressure that go into the message are those of the first such place.
 
 The proofs start from the tables and the layout as they were read, and stop at figures and lists.
 So these are only tested:
 - that the tables and the shorthand are read as they were meant, and that a valid layout does get an
   answer
 - that the normalized line reads back as the same layout, and gives the same page
-- the words, labels and figures in each printed row and sentence, that each one reaches the page,
-  and that the caution is printed for the right lines
+- the words, labels and figures in each printed row and sentence, and that each one reaches the page
 - the error messages and the exit codes
 
 For generated academies, each with its own units and tables, the tests compare the whole page, apart
-from its spacing, with a separate, plain model. They also read the printed answer as a crew would,
-and check that each nozzle gets its rating. Those figures have up to 3 decimal places, and their
-splitters nest up to 3 deep. Figures of any size, with all 9 places, are generated for two small
-layouts, which have no friction loss. Very large layouts have only fixed tests.
+from its spacing, or the refusal's message, with a separate, plain model. They also read the printed
+answer as a crew would, and check that each nozzle gets its rating. Those figures have up to 3
+decimal places, and their splitters nest up to 3 deep. Figures of any size, with all 9 places, are
+generated for two small layouts, which have no friction loss. Very large layouts have only fixed
+tests.
 
 A figure that's too large is caught at run time, and refused.

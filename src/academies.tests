@@ -28,10 +28,12 @@ pub type LayEnd = nozzle(NozzleRow) | splitter(SplitterRow, List<Lay>)
 pub data Lesson { academy: Academy, lays: List<Lay> }
 
 // A test makes many lessons from its seed, since one is quick, and most have no tie or near tie.
+// A big layout is often below zero somewhere, so in half of them the nozzles' pressure outweighs
+// any fall.
 pub fn lessons(seed: u64) -> List<Lesson> {
   var rng = random.new(seed), drawn = List<Lesson>()
-  for _ in 0..8 {
-    academy = draw_academy(edit rng)
+  for index in 0..16 {
+    academy = draw_academy(edit rng, extra_pressure: if index < 8 { 0 } else { 20_000_000 })
     drawn.push(Lesson { lays: draw_lays(edit rng, academy, 3, 3), academy })
   }
 
@@ -44,7 +46,7 @@ fn pick<T: Copy>(edit rng: random.Rng, choices: [T]) -> T {
 
 // Each figure has few values, so that branches tie, or nearly do, and a flow is often just at a
 // splitter's threshold. The tables are in no order, and no loss is near the program's limit.
-fn draw_academy(edit rng: random.Rng) -> Academy {
+fn draw_academy(edit rng: random.Rng, extra_pressure: Int) -> Academy {
   var hoses = List<HoseRow>(), splitters = List<SplitterRow>(), nozzles = List<NozzleRow>()
   for diameter in [45_000, 1_750, 3_000] {
     hoses.push(HoseRow {
@@ -68,7 +70,7 @@ fn draw_academy(edit rng: random.Rng) -> Academy {
     nozzles.push(NozzleRow {
       name: copy name,
       flow: flow * (1 + rng.below(3)),
-      pressure: pick(edit rng, [3_500, 7_000, 7_001, 7_250, 100_000]),
+      pressure: extra_pressure + pick(edit rng, [3_500, 7_000, 7_001, 7_250, 100_000]),
     })
   }
 

@@ -1,6 +1,7 @@
 // The answer to an exercise. A branch is the whole way from the pump to one nozzle.
 import ./amounts { Amount, add, subtract }
 import ./layout { Line, Lines }
+import ./pressures { BelowZero, is_clear, is_first }
 import ./tables { Nozzle, Tables }
 import ./throttles { Throttle, fits, surplus, taken_off }
 import ./working { Supply, WorkedLine, WorkedStep, is_worked, is_worked_line }
@@ -73,7 +74,19 @@ pub fn solve(lines: Lines, tables: Tables) -> Answer {
     result.pump.pressure >= 0 and every throttle in result.throttles { throttle.pressure >= 0 }
   }
 
+  // The layout is refused as below zero just when it is, and at the first such place.
+  claim if working.work(lines, tables) returns worked and not is_clear(worked) {
+    fails BelowZero(_)
+  }
+
+  claim if fails BelowZero(problem) {
+    working.work(lines, tables) returns worked
+      and not is_clear(worked)
+      and is_first(problem, worked, 0)
+  }
+
   pump = working.work(lines, tables)
+  pressures.check(pump)
   branches = branches_from(pump, Approach { route: [], losses: [], loss: 0 }, pump.pressure)
   proof pressure_is_right(pump, lines, tables, 0)
   listed = throttles.list(pump)
@@ -86,8 +99,8 @@ pub fn solve(lines: Lines, tables: Tables) -> Answer {
     surplus_is_excess(branch, pump, lines, tables, 0)
   }
 
-  prove every throttle in listed { throttle.drop >= 0 } by {
-    drop_is_not_negative(throttle, pump, none, lines, tables, 0)
+  prove every throttle in listed { throttle.drop >= 0 and throttle.pressure >= 0 } by {
+    throttle_is_not_negative(throttle, pump, none, lines, tables, 0)
   }
 
   Answer { pump, branches, throttles: listed }
@@ -224,7 +237,7 @@ spec fn clears_every_height(steps: [WorkedStep], pressure: Int) -> Bool {
 
 // The pressure that's worked back from the nozzles is the highest demand, and feeds them all.
 proof fn pressure_is_right(supply: Supply, lines: [Line], tables: Tables, lost: Int) {
-  require is_worked(supply, lines, tables)
+  require is_worked(supply, lines, tables), is_clear(supply)
   claim every demand in demands(supply, lost) { demand <= lost + supply.pressure.units }
   claim demands(supply, lost).has(lost + supply.pressure.units)
   claim feeds_every_nozzle(supply, supply.pressure.units)
@@ -259,7 +272,7 @@ proof fn surplus_is_excess(
   }
 }
 
-proof fn drop_is_not_negative(
+proof fn throttle_is_not_negative(
   throttle: Throttle,
   supply: Supply,
   splitter: Text?,
@@ -267,14 +280,16 @@ proof fn drop_is_not_negative(
   tables: Tables,
   depth: Int,
 ) {
-  require is_worked(supply, lines, tables), fits(throttle, supply, splitter, depth)
+  require is_worked(supply, lines, tables),
+    is_clear(supply),
+    fits(throttle, supply, splitter, depth)
   decreases throttle.route.size - depth
-  claim throttle.drop >= 0
+  claim throttle.drop >= 0 and throttle.pressure >= 0
 
   at = throttle.route[depth] - 1
   if depth + 1 < throttle.route.size
       and supply.lines[at].end is :splitter(next, _, beyond)
       and lines[at].end is :splitter(_, rest) {
-    drop_is_not_negative(throttle, beyond, next.name, rest, tables, depth + 1)
+    throttle_is_not_negative(throttle, beyond, next.name, rest, tables, depth + 1)
   }
 }

@@ -52,15 +52,35 @@ fn model_run(kind: HoseKind, sections: Int, rest: Sketch, lost: Int) -> List<Int
   model_demands(rest, lost + (product + 5_000_000) / 10_000_000)
 }
 
+// Whether a line of the sketch is below zero at its start or after a height change. The pressure at
+// such a place is the highest demand beyond it. `counts` is whether the sketch begins at one.
+fn model_is_below_zero(sketch: Sketch, counts: Bool = true) -> Bool {
+  if counts and model_demands(sketch, 0).all(demand => demand < 0) { return true }
+  match sketch {
+    :nozzle(_) => false
+    :then(:hose(_, _), rest) => model_is_below_zero(rest, false)
+    :then(:up(_), rest) => model_is_below_zero(rest, rest is not :then(:up(_), _))
+    :then(:down(_), rest) => model_is_below_zero(rest, rest is not :then(:down(_), _))
+    :wye(a, b) => model_is_below_zero(a) or model_is_below_zero(b)
+    :thief(a, b, c) => model_is_below_zero(a) or model_is_below_zero(b) or model_is_below_zero(c)
+  }
+}
+
 fn tenths(count: Int) -> Amount { Amount.units(count * 100_000_000) }
 
 test "the answer matches a plain model" (first: Sketch, second: Sketch?) {
   var lines: List<Sketch> = [first]
   if second is some(other) { lines.push(other) }
+  text = lines.map(sketch => sketch.shorthand()).join(",")
+  if lines.any(sketch => model_is_below_zero(sketch)) {
+    expect solved(text) fails pressures.BelowZero { .. }
+    return
+  }
+
   wanted = lines.flat_map(sketch => model_demands(sketch, 0))
   highest = wanted.max() else panic("there's a nozzle")
 
-  answer = solved(lines.map(sketch => sketch.shorthand()).join(","))
+  answer = solved(text)
   expect answer.pump.flow == Amount(lines.sum(model_flow))
   expect answer.pump.pressure == tenths(highest)
   expect answer.branches.map(branch => branch.demand) == wanted.map(tenths)

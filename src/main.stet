@@ -6,6 +6,7 @@ import scan { ParseError }
 import system
 import unicode
 import ./amounts { TooLarge }
+import ./pressures { BelowZero }
 import ./report
 import ./shorthand
 import ./tables_file { BadTables }
@@ -61,6 +62,7 @@ fn main() -> u8 {
         io.print_error(point_at(layout, error.offset))
         return code
       }
+      BelowZero(problem) => return report_error(:bad_layout, report.refusal(problem, tables))
       TooLarge(_) => return report_error(:bad_layout, "a figure comes to more than 9 billion")
     }
   }

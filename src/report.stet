@@ -3,8 +3,9 @@ import unicode
 import ./amounts { Amount, show }
 import ./answer { Answer, Branch }
 import ./equipment
-import ./layout { Lines }
+import ./layout { Lines, Step }
 import ./losses
+import ./pressures { BelowZero }
 import ./shorthand
 import ./tables { HoseSize, Tables }
 import ./throttles { Throttle }
@@ -19,7 +20,7 @@ pub fn exercise(lines: Lines, tables: Tables) -> Text {
     section("STEP 1. Add up the nozzles beyond each line", flows(solved.pump, listed, tables)),
     section("STEP 2. Find the pressure lost in each line", line_losses(listed, tables)),
     section("STEP 3. Add up each branch, from the pump to its nozzle", demands(solved, tables)),
-    section("ANSWER", (settings(solved, tables) + cautions(listed)).join("\n")),
+    section("ANSWER", settings(solved, tables).join("\n")),
   ].join("\n")
 }
 
@@ -134,19 +135,26 @@ fn loss_rows(line: WorkedLine, tables: Tables) -> List<(Text, Text, Amount)> {
 }
 
 fn step_row(worked: WorkedStep, flow: Amount, tables: Tables) -> (Text, Text, Amount) {
-  units = tables.units
   per_height = show(tables.pressure_per_height)
-  match worked.step {
+  sum = match worked.step {
     :hose(hose) => {
       length_factor = "({show(hose.length)}/{show(tables.friction.length)})"
       flow_factor = "({show(flow)}/{show(tables.friction.flow)})^2"
-      part = "{show(hose.length)} {units.length} of {hose_name(hose.size, tables)}"
-      (part, "{show(hose.size.coefficient)} x {length_factor} x {flow_factor}", worked.loss)
+      "{show(hose.size.coefficient)} x {length_factor} x {flow_factor}"
     }
-    :up(height) =>
-      ("up {show(height)} {units.length}", "{per_height} x {show(height)}", worked.loss)
-    :down(height) =>
-      ("down {show(height)} {units.length}", "{per_height} x -{show(height)}", worked.loss)
+    :up(height) => "{per_height} x {show(height)}"
+    :down(height) => "{per_height} x -{show(height)}"
+  }
+
+  (step_name(worked.step, tables), sum, worked.loss)
+}
+
+fn step_name(step: Step, tables: Tables) -> Text {
+  unit = tables.units.length
+  match step {
+    :hose(hose) => "{show(hose.length)} {unit} of {hose_name(hose.size, tables)}"
+    :up(height) => "up {show(height)} {unit}"
+    :down(height) => "down {show(height)} {unit}"
   }
 }
 
@@ -213,16 +221,16 @@ fn throttle_sentence(throttle: Throttle, tables: Tables) -> Text {
   "Throttle {place} by {drop}, down to {pressure_text(throttle.pressure, tables)}."
 }
 
-fn cautions(listed: [ListedLine]) -> List<Text> {
-  var sentences = List<Text>()
-  for each in listed {
-    if each.line.is_ever_below_zero() {
-      problem = "works out below zero pressure ahead of a fall, where real hose would collapse"
-      sentences.push("Caution: {each.label} {problem}.")
-    }
+// Says where a layout is below zero. Height changes are numbered, since two may be alike.
+pub fn refusal(problem: BelowZero, tables: Tables) -> Text {
+  changes = problem.passed.filter(step => step is not :hose(_))
+  place = match changes.last() {
+    some(change) => "after height change {changes.size} ({step_name(change, tables)})"
+    none => "at its start"
   }
 
-  sentences
+  pressure = pressure_text(problem.pressure, tables)
+  "{label(problem.route)} works out below zero pressure {place}: {pressure}"
 }
 
 fn section(title: Str, body: Str) -> Text {

@@ -51,23 +51,38 @@ test "an excess that two branches share is throttled once, before they part" {
   ]
 }
 
-test "a pressure below zero gets a caution, at the pump or on a crest" {
-  caution =
-    "Caution: L1 works out below zero pressure ahead of a fall, where real hose would collapse."
-  expect answer_lines("down 220 fog150")[0] == "Pump pressure: -10.0 psi at 150 gpm"
-  expect answer_lines("down 220 fog150").has(caution)
-  expect answer_lines("up 300 down 220 fog150").has(caution)
-  expect answer_lines("up 300 wye(down 220 fog150)").has(caution)
-  expect not answer_lines("up 300 down 200 fog150").has(caution)
+// The page, or else why the layout is below zero.
+fn outcome(text: Str, tables: Tables) -> Text {
+  printed(text, tables) catch BelowZero(problem) { refusal(problem, tables) }
+}
+
+test "a pressure below zero is refused, at the pump or on a crest" {
+  tables = samples.us()
+  on_crest = "L1 works out below zero pressure after height change 1 (up 300 ft): -10.0 psi"
+  expect outcome("down 220 fog150", tables)
+    == "L1 works out below zero pressure at its start: -10.0 psi"
+  expect outcome("up 300 down 220 fog150", tables) == on_crest
+  expect outcome("up 300 wye(down 220 fog150)", tables) == on_crest
+  expect answer_lines("up 300 down 200 fog150")[0] == "Pump pressure: 150.0 psi at 150 gpm"
+}
+
+// The lessons that get a page.
+fn answered_lessons(seed: u64) -> List<academies.Lesson> {
+  academies.lessons(seed).filter(lesson => model.refusal(lesson) is none)
 }
 
 test "with any academy's tables, the normalized line gives the same exercise" (seed: u64) {
   for lesson in academies.lessons(seed) {
     tables = tables_file.parse(lesson.tables_text())
-    page = printed(lesson.layout_text(), tables)
-    normalized = page.lines()[1]
+    page = outcome(lesson.layout_text(), tables)
+    normalized = if model.refusal(lesson) is none {
+      page.lines()[1]
+    } else {
+      shorthand.normalized(shorthand.parse(lesson.layout_text(), tables))
+    }
+
     expect shorthand.parse(normalized, tables) == shorthand.parse(lesson.layout_text(), tables)
-    expect printed(normalized, tables) == page
+    expect outcome(normalized, tables) == page
   }
 }
 
@@ -88,7 +103,7 @@ test "a length that's a little off whole sections is refused by any academy" (se
 }
 
 test "with any academy's tables, the whole page matches a plain model" (seed: u64) {
-  for lesson in academies.lessons(seed) {
+  for lesson in answered_lessons(seed) {
     page = printed(lesson.layout_text(), tables_file.parse(lesson.tables_text()))
     expect unpadded(page) == model.page(lesson)
   }
@@ -107,7 +122,7 @@ fn amount(word: Str) -> Amount { Amount.read(word) else panic("'{word}' isn't a 
 
 // This reads the page as a crew would, and doesn't know how the answer should be worked out.
 test "a crew that follows the printed answer gives each nozzle its rating" (seed: u64) {
-  for lesson in academies.lessons(seed) {
+  for lesson in answered_lessons(seed) {
     page = printed(lesson.layout_text(), tables_file.parse(lesson.tables_text()))
 
     // A line's last row has its whole loss.

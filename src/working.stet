@@ -28,24 +28,6 @@ pub fn Supply.throttle(self, line: WorkedLine) -> Amount {
   subtract(@pressure, line.need)
 }
 
-// Whether the pressure is negative where the line starts or after any of its steps, as it is at the
-// top of a long enough fall.
-pub fn WorkedLine.is_ever_below_zero(self) -> Bool {
-  claim if succeeds {
-    result == any passed in 0..=@steps.size {
-      @need.units < @steps[..passed].sum(step => step.loss.units)
-    }
-  }
-
-  var pressure = @need
-  for step in @steps {
-    if pressure < 0 { return true }
-    pressure = subtract(pressure, step.loss)
-  }
-
-  pressure < 0
-}
-
 pub fn work(lines: Lines, tables: Tables) -> Supply {
   claim if succeeds { is_worked(result, lines, tables) }
 
