@@ -59,6 +59,14 @@ test "a layout that can't be pumped is refused" with scenarios {
   })
 }
 
+test "a mistake in the shorthand is reported ahead of a line that's below zero" with scenarios {
+  with_tool(() => {
+    run = run_command("-t us 'down 220 fog150, 75x3 fog150'")
+    expect run.exit_code == 1
+    expect run.stderr.starts_with("hoselay: 75 ft isn't a whole number")
+  })
+}
+
 test "a hose down a hillside gets its page, with no caution" with scenarios {
   with_tool(() => {
     expect run_command("-t us '400x1.75 down 120 tip7/8'") == CommandResult {

@@ -66,6 +66,23 @@ test "a pressure below zero is refused, at the pump or on a crest" {
   expect answer_lines("up 300 down 200 fog150")[0] == "Pump pressure: 150.0 psi at 150 gpm"
 }
 
+test "the refusal names the first line in the order of STEP 1, and its first place" {
+  tables = samples.us()
+  expect outcome("wye(fog150, down 210 fog150), down 400 fog150", tables)
+    == "L1.2 works out below zero pressure at its start: -5.0 psi"
+  expect outcome("up 300 wye(down 210 fog150, down 400 fog150)", tables)
+    == "L1 works out below zero pressure after height change 1 (up 300 ft): -5.0 psi"
+  expect outcome("up 300 down 10 up 300 down 10 up 300 down 510 fog150", tables)
+    == "L1 works out below zero pressure after height change 3 (up 300 ft): -10.0 psi"
+}
+
+test "the pressure doesn't count between like steps, or after a hose" {
+  expect answer_lines("1000x1.75 down 10 down 590 fog150")[0]
+    == "Pump pressure: 148.8 psi at 150 gpm"
+  expect outcome("1000x1.75 down 10 50x3 down 590 fog150", samples.us())
+    == "L1 works out below zero pressure after height change 1 (down 10 ft): -194.1 psi"
+}
+
 // The lessons that get a page.
 fn answered_lessons(seed: u64) -> List<academies.Lesson> {
   academies.lessons(seed).filter(lesson => model.refusal(lesson) is none)
@@ -247,4 +264,45 @@ test "a layout is answered exactly, unless a result doesn't fit" (figures: [Bill
     ["Branch L1 (a) sets the pressure."],
     ["Throttle L2 at the pump by {nine_places(climb)} bar, down to {nine_places(pressure)} bar."],
   ]
+}
+
+test "a crest of any size is refused just when it's below zero" (figures: [Billionths; 3]) {
+  [climb, fall, pressure] = figures
+  tables = exact_tables([
+    "hose 1 coefficient 0 section 1",
+    "nozzle n flow 1 pressure {nine_places(pressure)}",
+  ])
+  layout = "up {nine_places(climb)} down {nine_places(fall)} n"
+  crest = pressure - fall
+  start = crest.checked_add(climb) else {
+    expect printed(layout, tables) fails amounts.TooLarge {}
+    return
+  }
+
+  if crest >= 0 {
+    expect printed(layout, tables).contains("Pump pressure: {nine_places(start)} bar")
+    return
+  }
+
+  place = if start < 0 {
+    "at its start: -{nine_places(-start)}"
+  } else {
+    "after height change 1 (up {nine_places(climb).without_trailing_zeros()} m): -{nine_places(-crest)}"
+  }
+
+  expect outcome(layout, tables) == "L1 works out below zero pressure {place} bar"
+}
+
+test "a figure that's too large, and never printed, has no say in the refusal" {
+  tables = exact_tables(["hose 1 coefficient 1 section 1", "nozzle n flow 1 pressure 5000000000"])
+
+  // The foot of the second fall is at 11 billion.
+  valley = "6000000000x1 down 6000000000 1x1 down 6000000000 up 6000000000"
+  expect printed("{valley} n", tables).contains("Pump pressure: 5000000001.000000000 bar")
+  expect outcome("{valley} 1x1 up 6000000000 down 6000000000 n", tables)
+    .ends_with("after height change 4 (up 6000000000 m): -1000000000.000000000 bar")
+
+  // The second branch's excess would be 12 billion.
+  expect outcome("up 4000000000 n, down 8000000000 n", tables)
+    == "L2 works out below zero pressure at its start: -3000000000.000000000 bar"
 }

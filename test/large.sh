@@ -24,7 +24,16 @@ expect_pump "$(repeat 15000 '50x2 +1 ')n" '67550.0 psi at 100 gpm'
 expect_pump "$(repeat 100 'y(')$(repeat 17999 '50x2 n,')50x2 n$(repeat 100 ')')" \
   '154.0 psi at 1800000 gpm'
 
-code=0
-"$PROGRAM" --tables tables "$(repeat 60000 'y(')" > out 2> err || code=$?
-test "$code" = 1
-grep -qF "nested more than 100 deep" err
+expect_refusal() {
+  code=0
+  "$PROGRAM" --tables tables "$1" > out 2> err || code=$?
+  test "$code" = 1
+  test ! -s out
+  grep -qF "$2" err || { echo "expected $2, but got:"; head -n 1 err; exit 1; }
+}
+
+expect_refusal "$(repeat 60000 'y(')" 'nested more than 100 deep'
+expect_refusal "$(repeat 15000 '50x2 +1 ')-101 n" \
+  'L1 works out below zero pressure after height change 15000 (up 1 ft): -0.5 psi'
+expect_refusal "$(repeat 100 'y(')$(repeat 17999 '50x2 n,')-101 n$(repeat 100 ')')" \
+  "L$(repeat 100 '1.')18000 works out below zero pressure at its start: -0.5 psi"
