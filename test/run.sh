@@ -40,8 +40,11 @@ expect_text err 'no such file or folder'
 expect_exit 0 "$PROGRAM" --help
 expect_text out usage
 
-# A page that couldn't be saved mustn't look like a success.
+# A page or help that couldn't be saved mustn't look like a success.
 if [ -w /dev/full ]; then
   expect_exit 3 sh -c '"$PROGRAM" --tables tables n > /dev/full'
+  expect_text err 'the output is incomplete'
+
+  expect_exit 3 sh -c '"$PROGRAM" --help > /dev/full'
   expect_text err 'the output is incomplete'
 fi
