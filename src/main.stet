@@ -45,6 +45,10 @@ fn printable(text: Str) -> Text {
   printf.replace_control_chars(text.replace("\t", " ").replace("\r", " ").replace("\n", " "))
 }
 
+// Console can't report that its output was lost, so nothing is printed by it, even in a library.
+claim before Console.line(_) { false }
+claim before Console.print(_) { false }
+
 fn main() -> u8 {
   options = cli.read<Options>("hoselay") catch e { return cli.report(e) }
   tables = tables_file.parse(io.read_text(options.tables.path())) catch e {
