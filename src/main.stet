@@ -35,6 +35,15 @@ fn report_error(failure: Failure, message: Str) -> u8 {
   io.report(failure.exit_code, "hoselay: {system.unquoted_line(message)}")
 }
 
+// Returns the exit code. All of standard output goes through here, so that a loss is reported.
+fn print_output(text: Str) -> u8 {
+  io.with_stdout(print => print(text)) catch e {
+    return report_error(:lost_output, "the output is incomplete: {e.text()}")
+  }
+
+  0
+}
+
 // Shows the layout, with a caret under the byte at `offset`.
 fn point_at(layout: Str, offset: Size) -> Text {
   indent = unicode.display_width(printable(layout[..offset]))
@@ -50,7 +59,11 @@ claim before Console.line(_) { false }
 claim before Console.print(_) { false }
 
 fn main() -> u8 {
-  options = cli.read<Options>("hoselay") catch e { return cli.report(e) }
+  options = cli.read<Options>("hoselay", prints_help: false) catch e {
+    if e.reason is not :help { return cli.report(e) }
+    return print_output(e.help.map(line => "{line.unquoted()}\n").join(""))
+  }
+
   tables = tables_file.parse(io.read_text(options.tables.path())) catch e {
     return match e {
       io.Error(error) => report_error(:bad_tables, error.unquoted())
@@ -71,9 +84,5 @@ fn main() -> u8 {
     }
   }
 
-  io.with_stdout(print => print(exercise)) catch e {
-    return report_error(:lost_output, "the output is incomplete: {e.text()}")
-  }
-
-  0
+  print_output(exercise)
 }

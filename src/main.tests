@@ -146,7 +146,7 @@ test "the tables and the layout are both needed" with scenarios {
 
 test "a reader that goes away ends the tool with 141" with scenarios {
   with_tool(() => {
-    process = start_command("-t us fog150")
+    process = start_command(each("-t us fog150", "--help"))
     process.close_output()
     expect process.wait_for_exit(1m) == 141
   })
