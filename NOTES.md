@@ -18,6 +18,9 @@ None.
 ## Other rules
 - There are no built-in tables, and no table entry has a default or can be given twice.
 - A number has at most 9 decimal places. A number or a result above about 9.2 billion is refused.
+- A layout whose flows or losses are too large to work out is refused for that, and not as below
+  zero. A pressure partway along a line may be of any size, since the page doesn't print it.
+- A refusal numbers a height change from the start of its own line, after like steps are joined.
 - Lengths, heights, diameters, flows and nozzle pressures have to be more than 0.
 - Each friction loss and height change is rounded and then added, so that a student can check every
   sum. Those printed figures decide which branch sets the pressure, even in a near tie that exact

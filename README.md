@@ -74,8 +74,8 @@ page would print, after like steps are joined, with the pump and the throttles s
 would say.
 
 If any is below zero, the layout is refused with exit code 1, and no page. Exactly zero is allowed,
-and a mistake in the shorthand is reported first. The message gives the first such place in the first
-such line, in the order of STEP 1. For `400x2.5 up 300 300x2.5 down 290 fog250`, it's:
+and a mistake in the shorthand is reported first. The message gives the first such place in the
+first such line, in the order of STEP 1. For `400x2.5 up 300 300x2.5 down 290 fog250`, it's:
 
     hoselay: L1 works out below zero pressure after height change 1 (up 300 ft): -7.5 psi
 
