@@ -129,11 +129,11 @@ So these are only tested:
 - the words, labels and figures in each printed row and sentence, and that each one reaches the page
 - the error messages and the exit codes
 
-For generated academies, each with its own units and tables, the tests compare the whole page, apart
-from its spacing, or the refusal's message, with a separate, plain model. They also read the printed
-answer as a crew would, and check that each nozzle gets its rating. Those figures have up to 3
-decimal places, and their splitters nest up to 3 deep. Figures of any size, with all 9 places, are
-generated for two small layouts, which have no friction loss. Very large layouts have only fixed
+For generated academies, each with its own units and tables, the tests compare each refusal's
+message, and each whole page apart from its spacing, with a separate, plain model. They also read the
+printed answer as a crew would, and check that each nozzle gets its rating. Those figures have up to
+3 decimal places, and their splitters nest up to 3 deep. Figures of any size, with all 9 places, are
+generated for three small layouts, which have no friction loss. Very large layouts have only fixed
 tests.
 
 A figure that's too large is caught at run time, and refused.

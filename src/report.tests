@@ -287,7 +287,8 @@ test "a crest of any size is refused just when it's below zero" (figures: [Billi
   place = if start < 0 {
     "at its start: -{nine_places(-start)}"
   } else {
-    "after height change 1 (up {nine_places(climb).without_trailing_zeros()} m): -{nine_places(-crest)}"
+    height = nine_places(climb).without_trailing_zeros()
+    "after height change 1 (up {height} m): -{nine_places(-crest)}"
   }
 
   expect outcome(layout, tables) == "L1 works out below zero pressure {place} bar"
