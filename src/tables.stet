@@ -15,6 +15,11 @@ pub type Outlets = Int where it >= 2
 // The loss counts when the flow is more than `above`.
 pub data Splitter { name: Text, outlets: Outlets, loss: NonNegative, above: NonNegative }
 
+pub type Inlets = Int where it >= 1
+
+// Its loss counts just as a splitter's does.
+pub data Appliance { name: Text, inlets: Inlets, loss: NonNegative, above: NonNegative }
+
 pub data Nozzle { name: Text, flow: Positive, pressure: Positive }
 
 pub data Tables {
@@ -22,8 +27,10 @@ pub data Tables {
   friction: FrictionBasis,
   pressure_per_height: NonNegative,
   rounding: Positive,
+  portion: Positive?,  // Legs share their line's flow in portions of this size.
   hoses: List<HoseSize>,
   splitters: List<Splitter>,
+  appliances: List<Appliance>,
   nozzles: List<Nozzle>,
 }
 

@@ -1,7 +1,9 @@
 // Reads the academy's tables from text, which has one entry on each line.
 import unicode
 import ./amounts { BadNumber, NonNegative, Positive, read, read_positive }
-import ./tables { FrictionBasis, HoseSize, Nozzle, Outlets, Splitter, Tables, Units }
+import ./tables {
+  Appliance, FrictionBasis, HoseSize, Inlets, Nozzle, Outlets, Splitter, Tables, Units,
+}
 
 pub data BadTables { message: Text }
 
@@ -12,8 +14,10 @@ table Entry | form: Str {
   friction  | "friction length LENGTH flow FLOW"
   height    | "height PRESSURE"
   round     | "round STEP"
+  share     | "share FLOW"
   hose      | "hose DIAMETER coefficient NUMBER section LENGTH"
   splitter  | "splitter NAME outlets COUNT loss PRESSURE [above FLOW]"
+  appliance | "appliance NAME inlets COUNT loss PRESSURE [above FLOW]"
   nozzle    | "nozzle NAME flow FLOW pressure PRESSURE"
 }
 
@@ -26,21 +30,32 @@ type Draft {
   friction: FrictionBasis? = none,
   pressure_per_height: NonNegative? = none,
   rounding: Positive? = none,
+  portion: Positive? = none,
   hoses: List<HoseSize> = [],
   splitters: List<Splitter> = [],
+  appliances: List<Appliance> = [],
   nozzles: List<Nozzle> = [],
   defined: Set<Subject> = Set(),
 }
   // Every row has been through `define`, which is why none is there twice.
   claim every size in @hoses { @defined.has(:hose(size.diameter)) }
   claim every splitter in @splitters { @defined.has(:name(tables.name_key(splitter.name))) }
+  claim every appliance in @appliances { @defined.has(:name(tables.name_key(appliance.name))) }
   claim every nozzle in @nozzles { @defined.has(:name(tables.name_key(nozzle.name))) }
   claim every diameter: Positive { @hoses.count(size => size.diameter == diameter) <= 1 }
-  claim every key: Text { entries_with_key(key, @splitters, @nozzles) <= 1 }
+  claim every key: Text {
+    entries_with_key(key, @splitters, @appliances, @nozzles) <= 1
+  }
 
 // How many entries a layout could mean by a name that has this key.
-spec fn entries_with_key(key: Text, splitters: [Splitter], nozzles: [Nozzle]) -> Int {
+spec fn entries_with_key(
+  key: Text,
+  splitters: [Splitter],
+  appliances: [Appliance],
+  nozzles: [Nozzle],
+) -> Int {
   splitters.count(each => tables.name_key(each.name) == key)
+    + appliances.count(each => tables.name_key(each.name) == key)
     + nozzles.count(each => tables.name_key(each.name) == key)
 }
 
@@ -52,7 +67,14 @@ pub fn parse(text: Str) -> Tables {
   }
 
   claim if succeeds {
-    every key: Text { entries_with_key(key, result.splitters, result.nozzles) <= 1 }
+    every key: Text {
+      entries_with_key(key, result.splitters, result.appliances, result.nozzles) <= 1
+    }
+  }
+
+  // If a layout can have legs, there's a portion to share their flow in.
+  claim if succeeds and result.portion is none {
+    every appliance in result.appliances { appliance.inlets == 1 }
   }
 
   var draft = Draft {}
@@ -98,11 +120,18 @@ fn Draft.add(edit self, words: [Str]) {
       @define(:setting(:round))
       @rounding = read_positive(step, "the step")
     }
+    ["share", portion] => {
+      @define(:setting(:share))
+      @portion = read_positive(portion, "the portion")
+    }
     ["hose", diameter, "coefficient", coefficient, "section", section] =>
       @add_hose(diameter, coefficient, section)
     ["splitter", name, "outlets", outlets, "loss", loss] => @add_splitter(name, outlets, loss, "0")
     ["splitter", name, "outlets", outlets, "loss", loss, "above", above] =>
       @add_splitter(name, outlets, loss, above)
+    ["appliance", name, "inlets", inlets, "loss", loss] => @add_appliance(name, inlets, loss, "0")
+    ["appliance", name, "inlets", inlets, "loss", loss, "above", above] =>
+      @add_appliance(name, inlets, loss, above)
     ["nozzle", name, "flow", flow, "pressure", pressure] => @add_nozzle(name, flow, pressure)
     else => fail BadEntry { message: expected_form(words[0]) }
   }
@@ -147,6 +176,20 @@ fn Draft.add_splitter(edit self, name: Str, outlets: Str, loss: Str, above: Str)
 
 fn read_outlets(text: Str) -> Outlets? { Outlets.of(try text.to_int()) }
 
+fn Draft.add_appliance(edit self, name: Str, inlets: Str, loss: Str, above: Str) {
+  @define_name(name)
+  count = read_inlets(inlets)
+    else fail BadEntry { message: "the inlets must be a whole number, 1 or more" }
+  @appliances.push(Appliance {
+    name,
+    inlets: count,
+    loss: read(loss, "the loss"),
+    above: read(above, "the flow"),
+  })
+}
+
+fn read_inlets(text: Str) -> Inlets? { Inlets.of(try text.to_int()) }
+
 // A second entry would silently override the first, or be ignored.
 fn Draft.define(edit self, subject: Subject) {
   if @defined.has(subject) {
@@ -164,10 +207,10 @@ fn describe(subject: Subject) -> Text {
   }
 }
 
-// Splitters and nozzles share their names, and a layout has to be able to spell each one.
+// Splitters, appliances and nozzles share their names, and a layout has to be able to spell each.
 fn Draft.define_name(edit self, name: Str) {
   claim if succeeds {
-    entries_with_key(tables.name_key(name), @splitters, @nozzles) == 0
+    entries_with_key(tables.name_key(name), @splitters, @appliances, @nozzles) == 0
   }
 
   claim if succeeds { @defined.has(:name(tables.name_key(name))) }
@@ -186,13 +229,16 @@ fn Draft.define_name(edit self, name: Str) {
 }
 
 fn Draft.finish(self) -> Tables {
+  needs_portion = @appliances.any(appliance => appliance.inlets > 1)
   Tables {
     units: @units else fail missing(:units),
     friction: @friction else fail missing(:friction),
     pressure_per_height: @pressure_per_height else fail missing(:height),
     rounding: @rounding else fail missing(:round),
+    portion: if needs_portion and @portion is none { fail missing(:share) } else { @portion },
     hoses: if @hoses.is_empty() { fail missing(:hose) } else { @hoses },
     splitters: @splitters,
+    appliances: @appliances,
     nozzles: if @nozzles.is_empty() { fail missing(:nozzle) } else { @nozzles },
   }
 }

@@ -18,17 +18,27 @@ fn verdict(lines: [Text]) -> Text {
 fn refusal(line: Str) -> Text { verdict(entries + [line]) }
 
 test "every figure goes to its own field" {
-  text =
-    "{entries.join("\n")}\nsplitter y outlets 2 loss 0.7 above 1400\nsplitter t outlets 3 loss 1"
-  expect parse(text) == Tables {
+  optional: List<Text> = [
+    "splitter y outlets 2 loss 0.7 above 1400",
+    "splitter t outlets 3 loss 1",
+    "appliance s inlets 2 loss 0.6 above 1300",
+    "appliance pipe inlets 1 loss 1.7",
+    "share 2.5",
+  ]
+  expect parse((entries + optional).join("\n")) == Tables {
     units: Units { length: "m", diameter: "mm", flow: "L/min", pressure: "bar" },
     friction: FrictionBasis { length: 100, flow: 1000 },
     pressure_per_height: 0.1,
     rounding: 0.05,
+    portion: 2.5,
     hoses: [HoseSize { diameter: 45, coefficient: 24.6, section: 15 }],
     splitters: [
       Splitter { name: "y", outlets: 2, loss: 0.7, above: 1400 },
       Splitter { name: "t", outlets: 3, loss: 1, above: 0 },
+    ],
+    appliances: [
+      Appliance { name: "s", inlets: 2, loss: 0.6, above: 1300 },
+      Appliance { name: "pipe", inlets: 1, loss: 1.7, above: 0 },
     ],
     nozzles: [Nozzle { name: "Fog", flow: 475, pressure: 7 }],
   }
@@ -56,6 +66,18 @@ test "nothing can be given twice" {
   expect refusal(entries[each(0..entries.size)]).ends_with(" is given twice")
   expect refusal("hose 45.0 coefficient 1 section 1") == "line 7: hose 45 is given twice"
   expect refusal("splitter FOG outlets 2 loss 0") == "line 7: the name 'fog' is given twice"
+  expect refusal("appliance FOG inlets 1 loss 0") == "line 7: the name 'fog' is given twice"
+  expect verdict(entries + ["appliance y inlets 1 loss 0", "splitter Y outlets 2 loss 0"])
+    == "line 8: the name 'y' is given twice"
+  expect verdict(entries + ["share 1", "share 1"]) == "line 8: 'share' is given twice"
+}
+
+test "a share is needed just if an appliance has several inlets" {
+  single: Text = "appliance pipe inlets 1 loss 0"
+  double: Text = "appliance s inlets 2 loss 0"
+  expect refusal(each(single, "share 1")) == "accepted"
+  expect verdict(entries + [single, double]) == "a line is missing: share FLOW"
+  expect verdict(entries + [double, "share 1"]) == "accepted"
 }
 
 test "two names can't be ones that a layout might spell alike" {
@@ -67,7 +89,7 @@ test "two names can't be ones that a layout might spell alike" {
 
 test "a wrong entry is refused, with its line" {
   expect refusal("pump 5")
-    == "line 7: 'pump' isn't one of units, friction, height, round, hose, splitter, nozzle"
+    == "line 7: 'pump' isn't one of units, friction, height, round, share, hose, splitter, appliance, nozzle"
   expect refusal("hose 65 3.17 15")
     == "line 7: expected: hose DIAMETER coefficient NUMBER section LENGTH"
   expect refusal("hose 65 coefficient 3 section 0") == "line 7: the section must be more than 0"
@@ -76,6 +98,9 @@ test "a wrong entry is refused, with its line" {
     == "line 7: the pressure must be a number such as 150 or 1.75, not '3,5'"
   expect refusal("splitter y outlets {each("1", "2.5", "two")} loss 0")
     == "line 7: the outlets must be a whole number, 2 or more"
+  expect refusal("appliance s inlets {each("0", "1.5", "two")} loss 0")
+    == "line 7: the inlets must be a whole number, 1 or more"
+  expect refusal("share 0") == "line 7: the portion must be more than 0"
   expect refusal("nozzle \u{1b}[2J flow 1 pressure 1") == "line 7: it has a control character"
 }
 
@@ -83,6 +108,7 @@ test "a name has to be one that a layout can spell" {
   expect refusal("nozzle {each("7/8", "a(b", "a,b")} flow 1 pressure 1")
     == "line 7: a name is a letter, and then letters, digits or any of _ - / ."
   expect refusal("nozzle Up flow 1 pressure 1") == "line 7: 'Up' already means a height change"
+  expect refusal("appliance down inlets 1 loss 0") == "line 7: 'down' already means a height change"
   expect refusal("nozzle Düse_1-1/8 flow 1 pressure 1") == "accepted"
 }
 

@@ -11,6 +11,9 @@ height 0.5
 # Each friction loss and height change is rounded to a multiple of this.
 round 0.1
 
+# Legs that are laid side by side share their line's flow in portions of this size.
+share 0.1
+
 hose 1.5   coefficient 24    section 50
 hose 1.75  coefficient 15.5  section 50
 hose 2.5   coefficient 2     section 50
@@ -23,9 +26,17 @@ splitter wye       outlets 2  loss 10  above 350
 splitter thief     outlets 3  loss 10  above 350
 splitter manifold  outlets 4  loss 10
 
+# Each leg takes one of an appliance's inlets. "above" works as it does for a splitter.
+appliance siamese     inlets 2  loss 10  above 350
+appliance standpipe   inlets 2  loss 25
+appliance ladderpipe  inlets 1  loss 25
+
 nozzle fog125    flow 125  pressure 100
 nozzle fog150    flow 150  pressure 100
 nozzle fog250    flow 250  pressure 100
 nozzle tip7/8    flow 160  pressure 50
 nozzle tip15/16  flow 185  pressure 50
 nozzle tip1-1/8  flow 265  pressure 50
+
+# A master stream.
+nozzle tip1-1/2  flow 600  pressure 80
