@@ -11,18 +11,21 @@ pub data Academy {
   basis_flow: Int,
   per_height: Int,
   rounding: Int,
+  portion: Int,
   hoses: List<HoseRow>,
   splitters: List<SplitterRow>,
+  appliances: List<ApplianceRow>,
   nozzles: List<NozzleRow>,
 }
 
 pub data HoseRow { diameter: Int, coefficient: Int, section: Int }
 pub data SplitterRow { name: Text, outlets: Int, loss: Int, above: Int }
+pub data ApplianceRow { name: Text, inlets: Int, loss: Int, above: Int }
 pub data NozzleRow { name: Text, flow: Int, pressure: Int }
 
 // One line of a layout, as an instructor might write it, with all that's beyond it.
 pub data Lay { parts: List<Part>, end: LayEnd }
-pub type Part = hose(HoseRow, sections: Int) | up(Int) | down(Int)
+pub type Part = hose(HoseRow, sections: Int) | up(Int) | down(Int) | appliance(ApplianceRow)
 pub type LayEnd = nozzle(NozzleRow) | splitter(SplitterRow, List<Lay>)
 
 pub data Lesson { academy: Academy, lays: List<Lay> }
@@ -66,6 +69,16 @@ fn draw_academy(edit rng: random.Rng, extra_pressure: Int) -> Academy {
     })
   }
 
+  var appliances = List<ApplianceRow>()
+  for name in ["siamese", "Sammelstück", "down-pipe"] {
+    appliances.push(ApplianceRow {
+      name: copy name,
+      inlets: pick(edit rng, [1, 2, 3, 12]),
+      loss: pick(edit rng, [0, 25, 700, 10_000]),
+      above: flow * rng.below(4),
+    })
+  }
+
   for name in ["x", "Düse_1-1/8", "upper"] {
     nozzles.push(NozzleRow {
       name: copy name,
@@ -76,6 +89,7 @@ fn draw_academy(edit rng: random.Rng, extra_pressure: Int) -> Academy {
 
   rng.shuffle(edit hoses)
   rng.shuffle(edit splitters)
+  rng.shuffle(edit appliances)
   rng.shuffle(edit nozzles)
   Academy {
     length_unit: copy pick(edit rng, ["ft", "m", "米"]),
@@ -86,8 +100,10 @@ fn draw_academy(edit rng: random.Rng, extra_pressure: Int) -> Academy {
     basis_flow: pick(edit rng, [100_000, 378_500, 1_000_000]),
     per_height: pick(edit rng, [0, 98, 434, 500, 10_000]),
     rounding: pick(edit rng, [1, 50, 100, 250, 1_000, 5_000]),
+    portion: pick(edit rng, [2_500, 7_001, 12_500, 60_000]),
     hoses,
     splitters,
+    appliances,
     nozzles,
   }
 }
@@ -98,9 +114,10 @@ fn draw_lays(edit rng: random.Rng, academy: Academy, outlets: Int, depth: Int) -
     var parts = List<Part>()
     for _ in 0..rng.below(5) {
       height = pick(edit rng, [100, 2_500, 20_000, 120_050])
-      parts.push(match rng.below(4) {
+      parts.push(match rng.below(5) {
         0 => :up(height)
         1 => :down(height)
+        2 => :appliance(pick(edit rng, academy.appliances))
         else => :hose(pick(edit rng, academy.hoses), 1 + rng.below(4))
       })
     }
@@ -132,6 +149,7 @@ pub fn Lesson.tables_text(self) -> Text {
   text.add(" flow {academy.flow_unit} pressure {academy.pressure_unit}\n")
   text.add("friction length {number(academy.basis_length)} flow {number(academy.basis_flow)}\n")
   text.add("height {number(academy.per_height)}\nround {number(academy.rounding)}\n")
+  text.add("share {number(academy.portion)}\n")
   for row in academy.hoses {
     text.add("hose {number(row.diameter)} coefficient {number(row.coefficient)}")
     text.add(" section {number(row.section)}\n")
@@ -139,6 +157,11 @@ pub fn Lesson.tables_text(self) -> Text {
 
   for row in academy.splitters {
     text.add("splitter {row.name} outlets {row.outlets} loss {number(row.loss)}")
+    text.add(if row.above == 0 { "\n" } else { " above {number(row.above)}\n" })
+  }
+
+  for row in academy.appliances {
+    text.add("appliance {row.name} inlets {row.inlets} loss {number(row.loss)}")
     text.add(if row.above == 0 { "\n" } else { " above {number(row.above)}\n" })
   }
 
@@ -159,6 +182,7 @@ fn written(lays: [Lay]) -> Text {
         :hose(row, sections) => "{number(sections * row.section, 1)}X{number(row.diameter, 3)} "
         :up(height) => "+{number(height)} "
         :down(height) => "-{number(height)} "
+        :appliance(row) => "{row.name.upper_ascii()} "
       })
 
       parts.join("") + match lay.end {

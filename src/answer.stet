@@ -231,7 +231,8 @@ spec fn feeds_line(line: WorkedLine, pressure: Int) -> Bool {
 
 spec fn clears_every_height(steps: [WorkedStep], pressure: Int) -> Bool {
   every at in 0..steps.size {
-    steps[at].step is :hose(_) or steps[..at + 1].sum(step => step.loss.units) <= pressure
+    steps[at].step is :hose(_) | :appliance(_)
+      or steps[..at + 1].sum(step => step.loss.units) <= pressure
   }
 }
 

@@ -1,9 +1,9 @@
 // What it takes to build a layout.
-import ./layout { Line, Step, is_buildable }
-import ./tables { HoseSize, Nozzle, Splitter, Tables }
+import ./layout { Hose, Line, Step, is_buildable }
+import ./tables { Appliance, HoseSize, Nozzle, Splitter, Tables }
 
 // `:section` is one section of hose.
-pub type Item = section(HoseSize) | splitter(Splitter) | nozzle(Nozzle)
+pub type Item = section(HoseSize) | splitter(Splitter) | appliance(Appliance) | nozzle(Nozzle)
 
 // Returns each item that the layout uses and its count, in the order of the tables.
 pub fn list(lines: [Line], tables: Tables) -> List<(Item, i128)> {
@@ -59,6 +59,7 @@ fn all_items(tables: Tables) -> List<Item> {
 
   tables.hoses.map(size => Item.section(size))
     + tables.splitters.map(splitter => Item.splitter(splitter))
+    + tables.appliances.map(appliance => Item.appliance(appliance))
     + tables.nozzles.map(nozzle => Item.nozzle(nozzle))
 }
 
@@ -78,6 +79,7 @@ fn count_in_line(item: Item, line: Line) -> i128 {
   var total: i128 = 0
   for step in line.steps {
     if step is :hose(hose) and item == :section(hose.size) { total += hose.sections() }
+    if step is :appliance(appliance) and item == :appliance(appliance) { total += 1 }
   }
 
   match line.end {
@@ -93,15 +95,23 @@ fn count_in_line(item: Item, line: Line) -> i128 {
 
 // How many of `item` are in a line, and beyond it.
 spec fn used_in(item: Item, line: Line) -> Int {
-  line.steps.sum(step => sections_in(item, step)) + match line.end {
+  line.steps.sum(step => used_in_step(item, step)) + match line.end {
     :nozzle(nozzle) => if item is :nozzle(wanted) and wanted == nozzle { 1 } else { 0 }
     :splitter(splitter, lines) => lines.sum(each => used_in(item, each))
       + if item is :splitter(wanted) and wanted == splitter { 1 } else { 0 }
   }
 }
 
-spec fn sections_in(item: Item, step: Step) -> Int {
-  if item is :section(size) and step is :hose(hose) and hose.size == size {
+spec fn used_in_step(item: Item, step: Step) -> Int {
+  match step {
+    :hose(hose) => sections_in(item, hose)
+    :appliance(appliance) => if item is :appliance(wanted) and wanted == appliance { 1 } else { 0 }
+    :up(_) | :down(_) => 0
+  }
+}
+
+spec fn sections_in(item: Item, hose: Hose) -> Int {
+  if item is :section(size) and hose.size == size {
     hose.length.units / size.section.units
   } else {
     0
@@ -112,6 +122,7 @@ spec fn entries_for(item: Item, tables: Tables) -> Int {
   match item {
     :section(size) => tables.hoses.count(each => each == size)
     :splitter(splitter) => tables.splitters.count(each => each == splitter)
+    :appliance(appliance) => tables.appliances.count(each => each == appliance)
     :nozzle(nozzle) => tables.nozzles.count(each => each == nozzle)
   }
 }

@@ -1,13 +1,13 @@
 // A hose layout, as a tree. A line runs from the pump or a splitter to a nozzle or a splitter.
 import ./amounts { Positive }
-import ./tables { HoseSize, Nozzle, Splitter, Tables }
+import ./tables { Appliance, HoseSize, Nozzle, Splitter, Tables }
 
 // The lines that leave one place. A whole layout is the lines that leave the pump.
 pub type Lines = List<Line> where it.size > 0
 
 pub data Line { steps: List<Step>, end: End }
 
-pub type Step = hose(Hose) | up(Positive) | down(Positive)
+pub type Step = hose(Hose) | up(Positive) | down(Positive) | appliance(Appliance)
 
 pub type End = nozzle(Nozzle) | splitter(Splitter, Lines)
 
@@ -28,6 +28,8 @@ pub fn Hose.sections(self) -> Int {
 
   @length.units / @size.section.units
 }
+
+pub fn Step.is_height_change(self) -> Bool { self is :up(_) | :down(_) }
 
 // Returns the one step that two in a row amount to, if they're hose of one size, or both go up, or
 // both go down. A climb and then a fall stay apart, since the water still has to reach the crest.
@@ -62,8 +64,13 @@ pub fn add_step(edit steps: List<Step>, step: Step) {
   // It comes last, and the steps before it stay as they were.
   claim if succeeds {
     steps.size > 0
-      and are_alike(steps[steps.size - 1], step)
+      and (step is :appliance(_) or are_alike(steps[steps.size - 1], step))
       and steps[..steps.size - 1].is_prefix_of(old steps)
+  }
+
+  // An appliance is never joined, and nothing is joined across one.
+  claim if succeeds and (step is :appliance(_) or (old steps).last() is some(:appliance(_))) {
+    steps == old steps + [step]
   }
 
   claim if succeeds and are_joined(old steps) { are_joined(steps) }
@@ -91,7 +98,11 @@ pub spec fn is_buildable_end(end: End, tables: Tables) -> Bool {
 }
 
 pub spec fn is_stocked(step: Step, tables: Tables) -> Bool {
-  if step is :hose(hose) { tables.hoses.has(hose.size) } else { true }
+  match step {
+    :hose(hose) => tables.hoses.has(hose.size)
+    :appliance(appliance) => tables.appliances.has(appliance)
+    :up(_) | :down(_) => true
+  }
 }
 
 pub spec fn are_alike(a: Step, b: Step) -> Bool {
@@ -99,6 +110,7 @@ pub spec fn are_alike(a: Step, b: Step) -> Bool {
     :hose(hose) => b is :hose(other) and other.size == hose.size
     :up(_) => b is :up(_)
     :down(_) => b is :down(_)
+    :appliance(_) => false
   }
 }
 
@@ -112,6 +124,7 @@ pub spec fn extent(step: Step) -> Int {
   match step {
     :hose(hose) => hose.length.units
     :up(height) | :down(height) => height.units
+    :appliance(_) => 0
   }
 }
 

@@ -17,6 +17,11 @@ pub fn step_loss(step: Step, flow: Positive, tables: Tables) -> Amount {
     :hose(hose) => friction(hose, flow, tables)
     :up(height) => lift(height, tables)
     :down(height) => -lift(height, tables)
+    :appliance(appliance) => if is_over_threshold(appliance.above, flow) {
+      appliance.loss
+    } else {
+      0
+    }
   }
 }
 
@@ -34,6 +39,8 @@ pub spec fn is_step_loss(loss: Int, step: Step, flow: Int, tables: Tables) -> Bo
     )
     :up(height) => is_rounded(loss, per_height * height.units, 1_000_000_000, rounding)
     :down(height) => is_rounded(-loss, per_height * height.units, 1_000_000_000, rounding)
+    :appliance(appliance) => loss
+      == if flow > appliance.above.units { appliance.loss.units } else { 0 }
   }
 }
 
@@ -54,8 +61,8 @@ fn lift(height: Positive, tables: Tables) -> Amount {
 fn exact(amount: Amount) -> big.Integer { big.Integer.from_int(amount.units) }
 
 // The working's wording asks this too, so that it can't disagree with the loss beside it.
-pub fn is_over_threshold(splitter: Splitter, flow: Positive) -> Bool { flow > splitter.above }
+pub fn is_over_threshold(above: NonNegative, flow: Positive) -> Bool { flow > above }
 
 pub fn splitter_loss(splitter: Splitter, flow: Positive) -> NonNegative {
-  if is_over_threshold(splitter, flow) { splitter.loss } else { 0 }
+  if is_over_threshold(splitter.above, flow) { splitter.loss } else { 0 }
 }

@@ -80,6 +80,7 @@ fn part_loss(part: Part, through: Int, academy: Academy) -> Int {
     )
     :up(height) => rounded(academy.per_height * height, 1000, academy.rounding)
     :down(height) => -rounded(academy.per_height * height, 1000, academy.rounding)
+    :appliance(row) => if through > row.above { row.loss } else { 0 }
   }
 }
 
@@ -115,6 +116,7 @@ fn normalized(lays: [Lay]) -> Text {
         :hose(row, sections) => "{number(sections * row.section)}x{number(row.diameter)} "
         :up(height) => "up {number(height)} "
         :down(height) => "down {number(height)} "
+        :appliance(row) => "{row.name} "
       })
     }
 
@@ -140,6 +142,11 @@ fn equipment_rows(runs: [Run], academy: Academy) -> List<Text> {
   for row in academy.splitters {
     count = runs.count(run => run.lay.end is :splitter(used, _) and used == row)
     rows.push("{count} x  {row.name} splitter ({row.outlets} outlets)")
+  }
+
+  for row in academy.appliances {
+    count = runs.flat_map(run => run.lay.parts).count(part => part == :appliance(row))
+    rows.push("{count} x  {row.name} appliance ({row.inlets.with_noun("inlet")})")
   }
 
   for row in academy.nozzles {
@@ -190,9 +197,7 @@ fn loss_rows(run: Run, academy: Academy) -> List<Text> {
   }
 
   if run.lay.end is :splitter(row, _) {
-    verb = if through <= row.above { "isn't" } else { "is" }
-    comparison = "{number(through)} {verb} over {academy.flow(row.above)}"
-    reason = if row.above == 0 { "from the tables" } else { comparison }
+    reason = threshold_working(row.above, through, academy)
     rows.push("{row.name}  {reason}  {academy.pressure(end_loss(run.lay))}")
   }
 
@@ -203,6 +208,12 @@ fn loss_rows(run: Run, academy: Academy) -> List<Text> {
   if rows.is_empty() { rows.push("no hose  {academy.pressure(0)}") }
   rows[0] = "{run.label}  {rows[0]}"
   rows
+}
+
+fn threshold_working(above: Int, through: Int, academy: Academy) -> Text {
+  verb = if through <= above { "isn't" } else { "is" }
+  comparison = "{number(through)} {verb} over {academy.flow(above)}"
+  if above == 0 { "from the tables" } else { comparison }
 }
 
 fn part_working(part: Part, through: Int, academy: Academy) -> Text {
@@ -216,6 +227,7 @@ fn part_working(part: Part, through: Int, academy: Academy) -> Text {
     }
     :up(height) => "up {academy.length(height)}  {per_height} x {number(height)}"
     :down(height) => "down {academy.length(height)}  {per_height} x {number(-height)}"
+    :appliance(row) => "{row.name}  {threshold_working(row.above, through, academy)}"
   }
 }
 
@@ -274,7 +286,7 @@ pub fn refusal(lesson: Lesson) -> Text? {
     for part in joined_parts(run.lay) {
       pressure -= part_loss(part, flow(run.lay), academy)
       change = match part {
-        :hose(_, _) => continue
+        :hose(_, _) | :appliance(_) => continue
         :up(height) => "up {academy.length(height)}"
         :down(height) => "down {academy.length(height)}"
       }

@@ -41,7 +41,7 @@ fn check_line(line: WorkedLine, route: [Int]) {
   var units = i128(line.need.units)
   for at, worked in line.steps {
     units -= worked.loss.units
-    if worked.step is not :hose(_) and units < 0 {
+    if worked.step.is_height_change() and units < 0 {
       passed = line.steps[..at + 1].map(each => each.step)
       fail BelowZero { route, passed, pressure: Amount.units(Int(units)) }
     }

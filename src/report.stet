@@ -1,6 +1,6 @@
 // The exercise as it's printed.
 import unicode
-import ./amounts { Amount, show }
+import ./amounts { Amount, NonNegative, Positive, show }
 import ./answer { Answer, Branch }
 import ./equipment
 import ./layout { Lines, Step }
@@ -31,6 +31,10 @@ fn equipment_list(lines: Lines, tables: Tables) -> Text {
       :section(size) =>
         (hose_name(size, tables), "{show(size.section)} {tables.units.length} section")
       :splitter(splitter) => ("{splitter.name} splitter", "{splitter.outlets} outlets")
+      :appliance(appliance) => (
+        "{appliance.name} appliance",
+        if appliance.inlets == 1 { "1 inlet" } else { "{appliance.inlets} inlets" },
+      )
       :nozzle(nozzle) => (
         "{nozzle.name} nozzle",
         "{flow_text(nozzle.flow, tables)} at {show(nozzle.pressure)} {tables.units.pressure}",
@@ -112,19 +116,7 @@ fn line_losses(listed: [ListedLine], tables: Tables) -> Text {
 fn loss_rows(line: WorkedLine, tables: Tables) -> List<(Text, Text, Amount)> {
   var rows = line.steps.map(step => step_row(step, line.flow, tables))
   if line.end is :splitter(splitter, loss, _) {
-    comparison = if losses.is_over_threshold(splitter, line.flow) {
-      "is over"
-    } else {
-      "isn't over"
-    }
-
-    reason = if splitter.above == 0 {
-      "from the tables"
-    } else {
-      "{show(line.flow)} {comparison} {flow_text(splitter.above, tables)}"
-    }
-
-    rows.push((splitter.name, reason, loss))
+    rows.push((splitter.name, threshold_reason(splitter.above, line.flow, tables), loss))
   }
 
   if rows.size != 1 {
@@ -134,7 +126,14 @@ fn loss_rows(line: WorkedLine, tables: Tables) -> List<(Text, Text, Amount)> {
   rows
 }
 
-fn step_row(worked: WorkedStep, flow: Amount, tables: Tables) -> (Text, Text, Amount) {
+// Says why a splitter's or an appliance's loss counts, or doesn't.
+fn threshold_reason(above: NonNegative, flow: Positive, tables: Tables) -> Text {
+  if above == 0 { return "from the tables" }
+  comparison = if losses.is_over_threshold(above, flow) { "is over" } else { "isn't over" }
+  "{show(flow)} {comparison} {flow_text(above, tables)}"
+}
+
+fn step_row(worked: WorkedStep, flow: Positive, tables: Tables) -> (Text, Text, Amount) {
   per_height = show(tables.pressure_per_height)
   sum = match worked.step {
     :hose(hose) => {
@@ -144,6 +143,7 @@ fn step_row(worked: WorkedStep, flow: Amount, tables: Tables) -> (Text, Text, Am
     }
     :up(height) => "{per_height} x {show(height)}"
     :down(height) => "{per_height} x -{show(height)}"
+    :appliance(appliance) => threshold_reason(appliance.above, flow, tables)
   }
 
   (step_name(worked.step, tables), sum, worked.loss)
@@ -155,6 +155,7 @@ fn step_name(step: Step, tables: Tables) -> Text {
     :hose(hose) => "{show(hose.length)} {unit} of {hose_name(hose.size, tables)}"
     :up(height) => "up {show(height)} {unit}"
     :down(height) => "down {show(height)} {unit}"
+    :appliance(appliance) => appliance.name
   }
 }
 
@@ -223,7 +224,7 @@ fn throttle_sentence(throttle: Throttle, tables: Tables) -> Text {
 
 // Says where a layout is below zero. Height changes are numbered, since two may be alike.
 pub fn refusal(problem: BelowZero, tables: Tables) -> Text {
-  changes = problem.passed.filter(step => step is not :hose(_))
+  changes = problem.passed.filter(step => step.is_height_change())
   place = match changes.last() {
     some(change) => "after height change {changes.size} ({step_name(change, tables)})"
     none => "at its start"

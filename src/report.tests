@@ -83,6 +83,12 @@ test "the pressure doesn't count between like steps, or after a hose" {
     == "L1 works out below zero pressure after height change 1 (down 10 ft): -194.1 psi"
 }
 
+test "an appliance isn't a height change, and the pressure doesn't count after one" {
+  expect answer_lines("standpipe down 240 fog150")[0] == "Pump pressure: 5.0 psi at 150 gpm"
+  expect outcome("standpipe up 300 ladderpipe down 270 fog150", samples.us())
+    == "L1 works out below zero pressure after height change 1 (up 300 ft): -10.0 psi"
+}
+
 // The lessons that get a page.
 fn answered_lessons(seed: u64) -> List<academies.Lesson> {
   academies.lessons(seed).filter(lesson => model.refusal(lesson) is none)

@@ -2,13 +2,13 @@
 //
 //     lines = line { "," line }
 //     line  = { step } ( NOZZLE | SPLITTER "(" lines ")" )
-//     step  = LENGTH "x" DIAMETER | ( "up" | "+" | "down" | "-" ) HEIGHT
+//     step  = LENGTH "x" DIAMETER | ( "up" | "+" | "down" | "-" ) HEIGHT | APPLIANCE
 import scan { ParseError, Scanner }
 import ./amounts { Positive, show }
 import ./layout {
   End, Hose, Line, Lines, Step, add_step, is_buildable, is_buildable_end, is_stocked,
 }
-import ./tables { Splitter, Tables, is_name_char, name_key }
+import ./tables { Appliance, Splitter, Tables, is_name_char, name_key }
 
 // No real layout comes near this. It keeps a runaway line from overflowing the stack.
 pub const max_nesting = 100
@@ -32,6 +32,7 @@ fn normalized_line(line: Line) -> Text {
     :hose(hose) => "{show(hose.length)}x{show(hose.size.diameter)}"
     :up(height) => "up {show(height)}"
     :down(height) => "down {show(height)}"
+    :appliance(appliance) => appliance.name
   })
 
   words.push(match line.end {
@@ -70,7 +71,16 @@ fn parse_step(edit input: Scanner, tables: Tables) -> Step? {
     return :down(parse_height(edit input))
   }
 
-  none
+  :appliance(try parse_appliance(edit input, tables))
+}
+
+// Returns none, and consumes nothing, if what comes next isn't an appliance's name.
+fn parse_appliance(edit input: Scanner, tables: Tables) -> Appliance? {
+  var ahead = input
+  key = next_key(edit ahead)
+  appliance = try tables.appliances.first_where(each => name_key(each.name) == key)
+  input = ahead
+  appliance
 }
 
 fn parse_height(edit input: Scanner) -> Positive {
@@ -111,7 +121,8 @@ fn parse_end(edit input: Scanner, tables: Tables, depth: Int) -> End {
   start = next_offset(edit input)
   name = input.eat_chars_while(is_name_char)
   if name.is_empty() {
-    fail input.error("expected a hose, a height change, a splitter or a nozzle")
+    appliance = if tables.appliances.is_empty() { "" } else { ", an appliance" }
+    fail input.error("expected a hose, a height change{appliance}, a splitter or a nozzle")
   }
 
   key = name_key(name)
@@ -120,7 +131,9 @@ fn parse_end(edit input: Scanner, tables: Tables, depth: Int) -> End {
   }
 
   splitter = tables.splitters.first_where(each => name_key(each.name) == key) else {
-    known = tables.splitters.map(each => each.name) + tables.nozzles.map(each => each.name)
+    known = tables.splitters.map(each => each.name)
+      + tables.appliances.map(each => each.name)
+      + tables.nozzles.map(each => each.name)
     fail input.error_at(start, "the tables have no '{name}', only {known.join(", ")}")
   }
 
@@ -173,8 +186,13 @@ fn eat(edit input: Scanner, symbol: Str) -> Bool {
 
 fn eat_keyword(edit input: Scanner, keyword: Str) -> Bool {
   var ahead = input
-  _ = next_offset(edit ahead)
-  if name_key(ahead.eat_chars_while(is_name_char)) != keyword { return false }
+  if next_key(edit ahead) != keyword { return false }
   input = ahead
   true
+}
+
+// Reads a name, and returns its key.
+fn next_key(edit input: Scanner) -> Text {
+  _ = next_offset(edit input)
+  name_key(input.eat_chars_while(is_name_char))
 }

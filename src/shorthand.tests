@@ -80,7 +80,7 @@ test "a splitter may have spare outlets, but not too few" {
 }
 
 test "a mistake is reported where it is" {
-  unfinished = "expected a hose, a height change, a splitter or a nozzle"
+  unfinished = "expected a hose, a height change, an appliance, a splitter or a nozzle"
   expect refusal("") == "1: {unfinished}"
   expect refusal("50x3") == "5: {unfinished}"
   expect refusal("wye()") == "5: {unfinished}"
@@ -93,6 +93,25 @@ test "a mistake is reported where it is" {
   expect refusal("up -5 fog150") == "4: expected the height"
   expect refusal("100x3-1/2 fog150").starts_with("6: expected a space here")
   expect refusal("up 20ft fog150").starts_with("6: expected a space here")
+}
+
+test "a mistake mentions appliances only if the tables have some" {
+  expect refusal("50x3 pipe").contains("manifold, siamese, standpipe, ladderpipe, fog125")
+
+  var tables = samples.us()
+  tables.appliances.clear()
+  expect parse("50x3", tables) fails ParseError {
+    message: "expected a hose, a height change, a splitter or a nozzle",
+    ..,
+  }
+}
+
+test "an appliance may be anywhere in a line, and nothing is joined to it or across it" {
+  line = "siamese siamese 50x3 standpipe 50x3 up 5 ladderpipe up 5 wye(siamese fog150)"
+  expect normalized(us(line.upper_ascii())) == line
+  expect refusal("50x3 siamese").starts_with("13: expected a hose")
+  expect refusal("siamese(fog150)").starts_with("8: expected a hose")
+  expect refusal("fog150 siamese") == "8: expected ',' or the end of the layout"
 }
 
 fn nested(depth: Size) -> Text { "{"wye(".repeat(depth)}fog150{")".repeat(depth)}" }
