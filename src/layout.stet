@@ -7,6 +7,9 @@ pub type Lines = List<Line> where it.size > 0
 
 pub data Line { steps: List<Step>, end: End }
 
+// One of several runs of hose that are laid side by side.
+pub type Leg = List<Hose> where it.size > 0
+
 pub type Step = hose(Hose) | up(Positive) | down(Positive) | appliance(Appliance)
 
 pub type End = nozzle(Nozzle) | splitter(Splitter, Lines)
