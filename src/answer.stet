@@ -222,8 +222,9 @@ spec fn feeds_every_nozzle(supply: Supply, pressure: Int) -> Bool {
 }
 
 spec fn feeds_line(line: WorkedLine, pressure: Int) -> Bool {
-  left = pressure - line.steps.sum(step => step.loss.units)
-  pressure >= 0 and clears_every_height(line.steps, pressure) and match line.end {
+  past_legs = pressure - line.legs_loss.units
+  left = past_legs - line.steps.sum(step => step.loss.units)
+  pressure >= 0 and clears_every_height(line.steps, past_legs) and match line.end {
     :nozzle(nozzle) => left == nozzle.pressure.units
     :splitter(_, loss, beyond) => feeds_every_nozzle(beyond, left - loss.units)
   }

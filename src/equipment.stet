@@ -77,6 +77,12 @@ fn count_in_line(item: Item, line: Line) -> i128 {
   claim result == used_in(item, line)
 
   var total: i128 = 0
+  for leg in line.legs {
+    for hose in leg {
+      if item == :section(hose.size) { total += hose.sections() }
+    }
+  }
+
   for step in line.steps {
     if step is :hose(hose) and item == :section(hose.size) { total += hose.sections() }
     if step is :appliance(appliance) and item == :appliance(appliance) { total += 1 }
@@ -95,7 +101,8 @@ fn count_in_line(item: Item, line: Line) -> i128 {
 
 // How many of `item` are in a line, and beyond it.
 spec fn used_in(item: Item, line: Line) -> Int {
-  line.steps.sum(step => used_in_step(item, step)) + match line.end {
+  in_legs = line.legs.sum(leg => leg.sum(hose => sections_in(item, hose)))
+  in_legs + line.steps.sum(step => used_in_step(item, step)) + match line.end {
     :nozzle(nozzle) => if item is :nozzle(wanted) and wanted == nozzle { 1 } else { 0 }
     :splitter(splitter, lines) => lines.sum(each => used_in(item, each))
       + if item is :splitter(wanted) and wanted == splitter { 1 } else { 0 }

@@ -12,6 +12,19 @@ test "like items are added up across the branches, and unused ones are left out"
   ]
 }
 
+test "every leg's sections are counted, and so is each appliance" {
+  us = samples.us()
+  var line = shorthand.parse("siamese 50x3 ladderpipe siamese fog150", us)[0]
+  hose = Hose.of(us.hoses[3], 100) else panic("that's two sections")
+  line.legs = [[hose], [hose]]
+  expect list([line], us) == [
+    (:section(us.hoses[3]), 5),
+    (:appliance(us.appliances[0]), 2),
+    (:appliance(us.appliances[2]), 1),
+    (:nozzle(us.nozzles[1]), 1),
+  ]
+}
+
 test "a count may be too large for an Int" {
   var us = samples.us()
   us.hoses[3].section = 0.000000001

@@ -5,7 +5,8 @@ import ./tables { Appliance, HoseSize, Nozzle, Splitter, Tables }
 // The lines that leave one place. A whole layout is the lines that leave the pump.
 pub type Lines = List<Line> where it.size > 0
 
-pub data Line { steps: List<Step>, end: End }
+// The water goes through the legs, if there are any, and then the first step is their appliance.
+pub data Line { legs: List<Leg> = [], steps: List<Step>, end: End }
 
 // One of several runs of hose that are laid side by side.
 pub type Leg = List<Hose> where it.size > 0

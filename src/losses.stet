@@ -44,7 +44,7 @@ pub spec fn is_step_loss(loss: Int, step: Step, flow: Int, tables: Tables) -> Bo
   }
 }
 
-fn friction(hose: Hose, flow: Positive, tables: Tables) -> Amount {
+pub fn friction(hose: Hose, flow: NonNegative, tables: Tables) -> Amount {
   basis = tables.friction
   amounts.round_quotient(
     exact(hose.size.coefficient).mul(exact(hose.length)).mul(exact(flow)).mul(exact(flow)),

@@ -38,7 +38,7 @@ fn check_line(line: WorkedLine, route: [Int]) {
 
   // At the foot of a fall, this may be more than an Amount holds. Where it's first below zero it
   // fits, since the losses that took it there did.
-  var units = i128(line.need.units)
+  var units = i128(line.need.units) - line.legs_loss.units
   for at, worked in line.steps {
     units -= worked.loss.units
     if worked.step.is_height_change() and units < 0 {
@@ -67,7 +67,13 @@ pub spec fn is_clear_up_to(line: WorkedLine, limit: Int) -> Bool {
 pub spec fn is_below_zero(line: WorkedLine, passed: Int) -> Bool {
   0 <= passed <= line.steps.size
     and (passed == 0 or line.steps[passed - 1].step is :up(_) | :down(_))
-    and line.need.units < line.steps[..passed].sum(worked => worked.loss.units)
+    and pressure_after(line, passed) < 0
+}
+
+// The pressure that's `passed` steps along the line. Any legs lie between its start and its steps.
+spec fn pressure_after(line: WorkedLine, passed: Int) -> Int {
+  if not 0 < passed <= line.steps.size { return line.need.units }
+  line.need.units - line.legs_loss.units - line.steps[..passed].sum(worked => worked.loss.units)
 }
 
 // Whether the problem's route, from its number at `depth` on, leads from `supply` to the first line
@@ -90,6 +96,5 @@ spec fn is_first_in_line(problem: BelowZero, line: WorkedLine) -> Bool {
   is_below_zero(line, passed)
     and is_clear_up_to(line, passed)
     and problem.passed == line.steps[..passed].map(worked => worked.step)
-    and problem.pressure.units
-      == line.need.units - line.steps[..passed].sum(worked => worked.loss.units)
+    and problem.pressure.units == pressure_after(line, passed)
 }

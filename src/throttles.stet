@@ -3,8 +3,15 @@ import ./amounts { Amount }
 import ./working { Supply }
 
 // A valve at the start of the line that `route` leads to. It takes off `drop`, which leaves
-// `pressure`. `splitter` names the splitter that the line leaves, or is none at the pump.
-pub data Throttle { route: List<Int>, splitter: Text?, drop: Amount, pressure: Amount }
+// `pressure`. `splitter` names the splitter that the line leaves, or is none at the pump. If
+// the line has legs, each of them has such a valve.
+pub data Throttle {
+  route: List<Int>,
+  splitter: Text?,
+  has_legs: Bool,
+  drop: Amount,
+  pressure: Amount,
+}
 
 // Lists the throttles in the order that their lines were written.
 pub fn list(pump: Supply) -> List<Throttle> {
@@ -52,7 +59,8 @@ fn list_from(supply: Supply, route: [Int], splitter: Text?) -> List<Throttle> {
 
     drop = supply.throttle(line)
     if drop != 0 {
-      throttles.push(Throttle { route: own_route, splitter, drop, pressure: line.need })
+      has_legs = not line.legs.is_empty()
+      throttles.push(Throttle { route: own_route, splitter, has_legs, drop, pressure: line.need })
     }
 
     if line.end is :splitter(next, _, beyond) {
@@ -93,6 +101,7 @@ pub spec fn fits(throttle: Throttle, supply: Supply, splitter: Text?, depth: Int
   }
 
   throttle.splitter == splitter
+    and throttle.has_legs == (line.legs.size > 0)
     and throttle.pressure == line.need
     and throttle.pressure.units + throttle.drop.units == supply.pressure.units
 }

@@ -1,16 +1,19 @@
 // Works a layout out, from the nozzles back to the pump.
 import ./amounts { Amount, NonNegative, Positive, add, subtract }
 import ./layout { Line, Lines, Step }
+import ./legs { WorkedLeg }
 import ./losses
 import ./tables { Nozzle, Splitter, Tables }
 
 // The lines that leave the pump or a splitter, with the flow and pressure that it has to supply.
 pub data Supply { flow: Positive, pressure: Amount, lines: List<WorkedLine> }
 
-// `loss` is what the steps and the splitter, if there is one, use up. `need` is the pressure that
-// has to enter the line.
+// `loss` is what the legs, the steps and the splitter, if there is one, use up. `need` is the
+// pressure that has to enter the line.
 pub data WorkedLine {
   flow: Positive,
+  legs: List<WorkedLeg>,
+  legs_loss: Amount,
   steps: List<WorkedStep>,
   end: WorkedEnd,
   loss: Amount,
@@ -63,7 +66,9 @@ fn work_line(line: Line, tables: Tables) -> WorkedLine {
   }
 
   flow = end.flow()
-  var steps = List<WorkedStep>(), loss = end.loss()
+  worked_legs = legs.work(line.legs, flow, tables)
+  legs_loss = legs.greatest_loss(worked_legs)
+  var steps = List<WorkedStep>(), loss = add(end.loss(), legs_loss)
   for at, step in line.steps {
     invariant are_worked_steps(steps, line.steps[..at], flow.units, tables)
 
@@ -72,7 +77,8 @@ fn work_line(line: Line, tables: Tables) -> WorkedLine {
     loss = add(loss, step_loss)
   }
 
-  WorkedLine { flow, steps, loss, need: add(loss, end.pressure_beyond()), end }
+  need = add(loss, end.pressure_beyond())
+  WorkedLine { flow, legs: worked_legs, legs_loss, steps, loss, need, end }
 }
 
 fn WorkedEnd.flow(self) -> Positive {
@@ -115,18 +121,18 @@ pub spec fn is_worked(supply: Supply, lines: [Line], tables: Tables) -> Bool {
 
 pub spec fn is_worked_line(worked: WorkedLine, line: Line, tables: Tables) -> Bool {
   flow = nozzle_flow(line)
-  steps_loss = worked.steps.sum(step => step.loss.units)
+  before_end = worked.legs_loss.units + worked.steps.sum(step => step.loss.units)
   worked.flow.units == flow
     and are_worked_steps(worked.steps, line.steps, flow, tables)
     and match worked.end {
       :nozzle(nozzle) => line.end == :nozzle(nozzle)
-        and worked.loss.units == steps_loss
+        and worked.loss.units == before_end
         and worked.need.units == worked.loss.units + nozzle.pressure.units
       :splitter(splitter, loss, supply) => line.end is :splitter(given, lines)
         and splitter == given
         and is_worked(supply, lines, tables)
         and loss.units == (if flow > given.above.units { given.loss.units } else { 0 })
-        and worked.loss.units == steps_loss + loss.units
+        and worked.loss.units == before_end + loss.units
         and worked.need.units == worked.loss.units + supply.pressure.units
     }
 }
