@@ -16,24 +16,11 @@ test "in a tie, neither branch has an excess" {
   expect answer.branches.map(branch => branch.excess) == [0, 0]
 }
 
-// The line, with the hoses of each of `legs` laid ahead of it.
-fn with_legs(legs: [Str], rest: Str) -> Line {
-  hoses = legs.map(leg => {
-    steps = shorthand.parse("{leg} fog150", samples.us())[0].steps
-    steps.filter_map(step => if step is :hose(hose) { hose } else { none })
-  })
-
-  Line {
-    ..shorthand.parse(rest, samples.us())[0],
-    legs: hoses.map(leg => layout.Leg.of(leg) else panic("it has a hose")),
-  }
-}
-
 test "a line counts its greatest leg's loss once, and is throttled as one" {
-  twin = with_legs(["200x2.5", "100x3 100x2.5"], "siamese tip1-1/8")
   var tables = samples.us()
   tables.portion = 10
-  answer = solve([twin, shorthand.parse("fog150", tables)[0]], tables)
+  answer =
+    solve(shorthand.parse("[200x2.5, 100x3 100x2.5] siamese tip1-1/8, fog150", tables), tables)
   line = answer.pump.lines[0]
   expect line.legs.map(leg => (leg.share, leg.loss)) == [(120, 5.8), (145, 5.9)]
   expect (line.loss, line.need) == (5.9, 55.9)
@@ -42,8 +29,10 @@ test "a line counts its greatest leg's loss once, and is throttled as one" {
 }
 
 test "the legs' loss counts toward the pressure on a crest" {
-  line = with_legs(["400x2.5", "400x2.5"], "standpipe up 300 300x2.5 down 290 fog250")
-  expect solve([line], samples.us()) fails BelowZero { pressure: -7.5, .. }
+  expect solved("[400x2.5, 400x2.5] standpipe up 300 300x2.5 down 290 fog250") fails BelowZero {
+    pressure: -7.5,
+    ..,
+  }
 }
 
 // The model follows the spec's words from the pump outward, in whole tenths of a psi.

@@ -14,10 +14,8 @@ test "like items are added up across the branches, and unused ones are left out"
 
 test "every leg's sections are counted, and so is each appliance" {
   us = samples.us()
-  var line = shorthand.parse("siamese 50x3 ladderpipe siamese fog150", us)[0]
-  hose = Hose.of(us.hoses[3], 100) else panic("that's two sections")
-  line.legs = [[hose], [hose]]
-  expect list([line], us) == [
+  lines = shorthand.parse("[100x3, 100x3] siamese 50x3 ladderpipe siamese fog150", us)
+  expect list(lines, us) == [
     (:section(us.hoses[3]), 5),
     (:appliance(us.appliances[0]), 2),
     (:appliance(us.appliances[2]), 1),

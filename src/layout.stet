@@ -33,6 +33,13 @@ pub fn Hose.sections(self) -> Int {
   @length.units / @size.section.units
 }
 
+// Returns the one hose that two in a row amount to, if they're of one size.
+fn Hose.joined(self, next: Hose) -> Hose? {
+  if @size != next.size { return none }
+  Hose.of(@size, amounts.add(@length, next.length))
+    else panic("whole sections add up to whole sections")
+}
+
 pub fn Step.is_height_change(self) -> Bool { self is :up(_) | :down(_) }
 
 // Returns the one step that two in a row amount to, if they're hose of one size, or both go up, or
@@ -44,11 +51,7 @@ pub fn Step.joined(self, next: Step) -> Step? {
   }
 
   match (self, next) {
-    (:hose(a), :hose(b)) if a.size == b.size => {
-      hose = Hose.of(a.size, amounts.add(a.length, b.length))
-        else panic("whole sections add up to whole sections")
-      :hose(hose)
-    }
+    (:hose(a), :hose(b)) => :hose(try a.joined(b))
     (:up(a), :up(b)) => :up(amounts.add(a, b))
     (:down(a), :down(b)) => :down(amounts.add(a, b))
     else => none
@@ -85,6 +88,18 @@ pub fn add_step(edit steps: List<Step>, step: Step) {
     steps.push(step)
   }
 }
+
+// Adds a hose to the end of a leg, and joins it as `add_step` would.
+pub fn add_hose(edit leg: Leg, hose: Hose) {
+  if leg[leg.size - 1].joined(hose) is some(both) {
+    leg[leg.size - 1] = both
+  } else {
+    leg.push(hose)
+  }
+}
+
+// How many of its splitter's outlets the line takes.
+pub fn Line.outlets(self) -> Int { max(@legs.size, 1) }
 
 // Whether the line, and all that's beyond it, uses only equipment that's in the tables, and has no
 // splitter with more lines than outlets.

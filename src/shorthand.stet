@@ -1,12 +1,15 @@
 // Reads and writes the one-line shorthand for a layout.
 //
 //     lines = line { "," line }
-//     line  = { step } ( NOZZLE | SPLITTER "(" lines ")" )
-//     step  = LENGTH "x" DIAMETER | ( "up" | "+" | "down" | "-" ) HEIGHT | APPLIANCE
+//     line  = [ legs APPLIANCE ] { step } ( NOZZLE | SPLITTER "(" lines ")" )
+//     legs  = "[" leg "," leg { "," leg } "]"
+//     leg   = hose { hose }
+//     step  = hose | ( "up" | "+" | "down" | "-" ) HEIGHT | APPLIANCE
+//     hose  = LENGTH "x" DIAMETER
 import scan { ParseError, Scanner }
 import ./amounts { Positive, show }
 import ./layout {
-  End, Hose, Line, Lines, Step, add_step, is_buildable, is_buildable_end, is_stocked,
+  End, Hose, Leg, Line, Lines, Step, add_hose, add_step, is_buildable, is_buildable_end, is_stocked,
 }
 import ./tables { Appliance, Splitter, Tables, is_name_char, name_key }
 
@@ -29,11 +32,16 @@ pub fn normalized(lines: [Line]) -> Text { lines.map(normalized_line).join(", ")
 
 fn normalized_line(line: Line) -> Text {
   var words = line.steps.map(step => match step {
-    :hose(hose) => "{show(hose.length)}x{show(hose.size.diameter)}"
+    :hose(hose) => normalized_hose(hose)
     :up(height) => "up {show(height)}"
     :down(height) => "down {show(height)}"
     :appliance(appliance) => appliance.name
   })
+
+  if not line.legs.is_empty() {
+    legs = line.legs.map(leg => leg.map(normalized_hose).join(" "))
+    words.insert(0, "[{legs.join(", ")}]")
+  }
 
   words.push(match line.end {
     :nozzle(nozzle) => nozzle.name
@@ -42,6 +50,8 @@ fn normalized_line(line: Line) -> Text {
 
   words.join(" ")
 }
+
+fn normalized_hose(hose: Hose) -> Text { "{show(hose.length)}x{show(hose.size.diameter)}" }
 
 fn parse_lines(edit input: Scanner, tables: Tables, depth: Int) -> Lines {
   claim if succeeds {
@@ -56,16 +66,62 @@ fn parse_lines(edit input: Scanner, tables: Tables, depth: Int) -> Lines {
 fn parse_line(edit input: Scanner, tables: Tables, depth: Int) -> Line {
   claim if succeeds { is_buildable(result, tables) }
 
+  legs = parse_legs(edit input, tables)
   var steps = List<Step>()
+  if not legs.is_empty() {
+    steps.push(:appliance(parse_joining_appliance(edit input, tables, legs.size)))
+  }
+
   while parse_step(edit input, tables) is some(step) { add_step(edit steps, step) }
-  Line { steps, end: parse_end(edit input, tables, depth) }
+  if peek(edit input) == '[' { fail input.error("legs can only be at the start of a line") }
+  Line { legs, steps, end: parse_end(edit input, tables, depth) }
 }
+
+// Returns no legs, and consumes only spaces, if what comes next isn't a bracket.
+fn parse_legs(edit input: Scanner, tables: Tables) -> List<Leg> {
+  start = next_offset(edit input)
+  if not eat(edit input, "[") { return [] }
+
+  var legs: List<Leg> = [parse_leg(edit input, tables)]
+  while eat(edit input, ",") { legs.push(parse_leg(edit input, tables)) }
+  if not eat(edit input, "]") {
+    fail input.error("expected a hose, ',' or ']': a leg has only hoses")
+  }
+
+  if legs.size < 2 {
+    fail input.error_at(start, "expected two or more legs in the brackets")
+  }
+
+  legs
+}
+
+fn parse_leg(edit input: Scanner, tables: Tables) -> Leg {
+  if not is_at_hose(edit input) { fail input.error("expected a hose: a leg has only hoses") }
+  var leg: Leg = [parse_hose(edit input, tables)]
+  while is_at_hose(edit input) { add_hose(edit leg, parse_hose(edit input, tables)) }
+  leg
+}
+
+// Reads the appliance that a line's legs go into.
+fn parse_joining_appliance(edit input: Scanner, tables: Tables, leg_count: Size) -> Appliance {
+  start = next_offset(edit input)
+  appliance = parse_appliance(edit input, tables)
+    else fail input.error("expected an appliance's name after the legs")
+  if leg_count > appliance.inlets {
+    shortage = "{appliance.inlets} for {leg_count} legs"
+    fail input.error_at(start, "{appliance.name} has too few inlets: {shortage}")
+  }
+
+  appliance
+}
+
+fn is_at_hose(edit input: Scanner) -> Bool { peek(edit input) is some('0'..='9' | '.') }
 
 // Returns none, and consumes only spaces, if what comes next isn't a step.
 fn parse_step(edit input: Scanner, tables: Tables) -> Step? {
   claim if succeeds and result is some(step) { is_stocked(step, tables) }
 
-  if peek(edit input) is some('0'..='9' | '.') { return :hose(parse_hose(edit input, tables)) }
+  if is_at_hose(edit input) { return :hose(parse_hose(edit input, tables)) }
   if eat(edit input, "+") or eat_keyword(edit input, "up") { return :up(parse_height(edit input)) }
   if eat(edit input, "-") or eat_keyword(edit input, "down") {
     return :down(parse_height(edit input))
@@ -147,8 +203,10 @@ fn parse_end(edit input: Scanner, tables: Tables, depth: Int) -> End {
 
   lines = parse_lines(edit input, tables, depth + 1)
   if not eat(edit input, ")") { fail input.error("expected ',' or ')'") }
-  if lines.size > splitter.outlets {
-    fail input.error_at(start, "{name} has {splitter.outlets} outlets, but {lines.size} lines")
+  taken = lines.sum(line => line.outlets())
+  if taken > splitter.outlets {
+    takers = if taken == lines.size { "{taken} lines" } else { "its lines and legs need {taken}" }
+    fail input.error_at(start, "{name} has {splitter.outlets} outlets, but {takers}")
   }
 
   :splitter(splitter, lines)

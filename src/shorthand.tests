@@ -114,6 +114,40 @@ test "an appliance may be anywhere in a line, and nothing is joined to it or acr
   expect refusal("fog150 siamese") == "8: expected ',' or the end of the layout"
 }
 
+test "legs keep their order, and each one's hoses are joined" {
+  expect normalized(
+    us("[150x3,100x2.5 50X2.5]STANDPIPE +100 wye( [ 50x3 50x1.5 50x3 , 50x3 ] siamese 50x3 fog150)")
+  ) == "[150x3, 150x2.5] standpipe up 100 wye([50x3 50x1.5 50x3, 50x3] siamese 50x3 fog150)"
+}
+
+test "a mistake in the legs is reported where it is" {
+  no_hose = "expected a hose: a leg has only hoses"
+  expect refusal("[] siamese fog150") == "2: {no_hose}"
+  expect refusal("[50x3, {each("", "up 5 50x3", "[50x3, 50x3]", "fog150")}] siamese fog150")
+    == "8: {no_hose}"
+  expect refusal("[50x3, 50x3 {each("", "+5]", "siamese]", "fog150]", "wye(fog150)]")}")
+    == "13: expected a hose, ',' or ']': a leg has only hoses"
+  expect refusal("[50x3] siamese fog150") == "1: expected two or more legs in the brackets"
+  expect refusal("[50x3, 50x3] {each("", "fog150", "wye(fog150)", "+5 siamese", "50x3 siamese")}")
+    == "14: expected an appliance's name after the legs"
+  expect refusal("{each("50x3   ", "up 5   ", "siamese")} [50x3, 50x3] siamese fog150")
+    == "9: legs can only be at the start of a line"
+  expect refusal("[50x3, 25x3 25x3] siamese fog150")
+    == "8: 25 ft isn't a whole number of 50 ft sections of 3 in hose"
+}
+
+test "each leg takes an inlet, and an outlet of its splitter" {
+  twin = "[50x3, 50x3] siamese fog150"
+  expect refusal("[200x2.5, 200x2.5, 200x2.5] siamese fog250")
+    == "29: siamese has too few inlets: 2 for 3 legs"
+  expect refusal("[50x3, 50x3] ladderpipe siamese fog150")
+    == "14: ladderpipe has too few inlets: 1 for 2 legs"
+  expect refusal("200x4 wye([200x2.5, 200x2.5] siamese fog250, 200x1.75 fog150)")
+    == "7: wye has 2 outlets, but its lines and legs need 3"
+  expect refusal("thief({twin}, {twin})") == "1: thief has 3 outlets, but its lines and legs need 4"
+  expect refusal("wye({twin}), manifold({twin}, {twin}), wye(wye({twin}), fog150)") == "accepted"
+}
+
 fn nested(depth: Size) -> Text { "{"wye(".repeat(depth)}fog150{")".repeat(depth)}" }
 
 test "runaway nesting is refused" {
@@ -122,7 +156,10 @@ test "runaway nesting is refused" {
 }
 
 test "a damaged line is read or refused, with no panic" (position: u8, junk: Text) {
-  line = "200x2.5 wye(150x1.75 up 20 fog150, -5 50x1.5 tip7/8)"
+  line = each(
+    "200x2.5 wye(150x1.75 up 20 fog150, -5 50x1.5 tip7/8)",
+    "[50x3 50x3, 100x4] siamese wye([50x3, 50x1.5] standpipe +5 fog150)",
+  )
   index = Int(position) % line.size
   _ = refusal("{line[..index]}{junk}{line[index + 1..]}")
 }
