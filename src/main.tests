@@ -168,6 +168,207 @@ test "an appliance is a step in its line" with scenarios {
   })
 }
 
+// The US tables, with one change.
+fn us_with(before: Str, after: Str) -> Text { samples.us_file.utf8_lossy().replace(before, after) }
+
+test "twin lines feed a standpipe" with scenarios {
+  with_tool(() => {
+    layout = "[150x3,100x2.5 50X2.5]STANDPIPE +100 wye(150x1.75 fog150, 100x1.75 tip7/8)"
+    expect run_command("-t us '{layout}'") == CommandResult {
+      stdout: """
+        LAYOUT
+          [150x3, 150x2.5] standpipe up 100 wye(150x1.75 fog150, 100x1.75 tip7/8)
+
+        EQUIPMENT
+          5 x  1.75 in hose (50 ft section)
+          3 x  2.5 in hose (50 ft section)
+          3 x  3 in hose (50 ft section)
+          1 x  wye splitter (2 outlets)
+          1 x  standpipe appliance (2 inlets)
+          1 x  fog150 nozzle (150 gpm at 100 psi)
+          1 x  tip7/8 nozzle (160 gpm at 50 psi)
+
+        STEP 1. Add up the nozzles beyond each line
+          L1    pump to wye        150 + 160 = 310 gpm
+                legs to standpipe  189.9 + 120.1 = 310 gpm
+          L1.1  wye to fog150      150 gpm
+          L1.2  wye to tip7/8      160 gpm
+
+        STEP 2. Find the pressure lost in each line
+          Friction loss = coefficient x (length / 100 ft) x (flow / 100 gpm)^2
+          Friction and height are rounded to the nearest 0.1 psi.
+          Legs share their line's flow, in portions of 0.1 gpm, to even out their losses.
+
+          L1    leg 1: 150 ft of 3 in hose    0.8 x (150/100) x (189.9/100)^2 = 4.3
+                leg 2: 150 ft of 2.5 in hose  2 x (150/100) x (120.1/100)^2 = 4.3
+                legs                          greatest of 4.3, 4.3                    4.3 psi
+                standpipe                     from the tables                        25.0 psi
+                up 100 ft                     0.5 x 100                              50.0 psi
+                wye                           310 isn't over 350 gpm                  0.0 psi
+                total                                                                79.3 psi
+          L1.1  150 ft of 1.75 in hose        15.5 x (150/100) x (150/100)^2         52.3 psi
+          L1.2  100 ft of 1.75 in hose        15.5 x (100/100) x (160/100)^2         39.7 psi
+
+        STEP 3. Add up each branch, from the pump to its nozzle
+          Branch  Nozzle  Nozzle + line losses     Demand    Excess
+          L1.1    fog150  100.0 + 79.3 + 52.3   231.6 psi   0.0 psi
+          L1.2    tip7/8  50.0 + 79.3 + 39.7    169.0 psi  62.6 psi
+
+        ANSWER
+          Pump pressure: 231.6 psi at 310 gpm
+          Branch L1.1 (fog150) sets the pressure.
+          Throttle L1.2 at the wye by 62.6 psi, down to 89.7 psi.
+
+        """,
+    }
+  })
+}
+
+test "a line with legs is throttled as one" with scenarios {
+  with_tool(() => {
+    triamese = "appliance triamese inlets 3 loss 10 above 350\nappliance standpipe"
+    write_file("triamese", us_with("appliance standpipe", triamese))
+    layout = "[300x2.5, 300x2.5] siamese 100x4 ladderpipe up 65 tip1-1/2,"
+      + " [200x2.5, 200x2.5, 200x2.5] triamese fog250"
+    expect run_command("-t triamese '{layout}'") == CommandResult {
+      stdout: """
+        LAYOUT
+          [300x2.5, 300x2.5] siamese 100x4 ladderpipe up 65 tip1-1/2, [200x2.5, 200x2.5, 200x2.5] triamese fog250
+
+        EQUIPMENT
+          24 x  2.5 in hose (50 ft section)
+           1 x  4 in hose (100 ft section)
+           1 x  siamese appliance (2 inlets)
+           1 x  triamese appliance (3 inlets)
+           1 x  ladderpipe appliance (1 inlet)
+           1 x  fog250 nozzle (250 gpm at 100 psi)
+           1 x  tip1-1/2 nozzle (600 gpm at 80 psi)
+
+        STEP 1. Add up the nozzles beyond each line
+          L1    pump to tip1-1/2  600 gpm
+                legs to siamese   300 + 300 = 600 gpm
+          L2    pump to fog250    250 gpm
+                legs to triamese  83.4 + 83.3 + 83.3 = 250 gpm
+          Pump  all lines         600 + 250 = 850 gpm
+
+        STEP 2. Find the pressure lost in each line
+          Friction loss = coefficient x (length / 100 ft) x (flow / 100 gpm)^2
+          Friction and height are rounded to the nearest 0.1 psi.
+          Legs share their line's flow, in portions of 0.1 gpm, to even out their losses.
+
+          L1  leg 1: 300 ft of 2.5 in hose  2 x (300/100) x (300/100)^2 = 54.0
+              leg 2: 300 ft of 2.5 in hose  2 x (300/100) x (300/100)^2 = 54.0
+              legs                          greatest of 54.0, 54.0               54.0 psi
+              siamese                       600 is over 350 gpm                  10.0 psi
+              100 ft of 4 in hose           0.2 x (100/100) x (600/100)^2         7.2 psi
+              ladderpipe                    from the tables                      25.0 psi
+              up 65 ft                      0.5 x 65                             32.5 psi
+              total                                                             128.7 psi
+          L2  leg 1: 200 ft of 2.5 in hose  2 x (200/100) x (83.4/100)^2 = 2.8
+              leg 2: 200 ft of 2.5 in hose  2 x (200/100) x (83.3/100)^2 = 2.8
+              leg 3: 200 ft of 2.5 in hose  2 x (200/100) x (83.3/100)^2 = 2.8
+              legs                          greatest of 2.8, 2.8, 2.8             2.8 psi
+              triamese                      250 isn't over 350 gpm                0.0 psi
+              total                                                               2.8 psi
+
+        STEP 3. Add up each branch, from the pump to its nozzle
+          Branch  Nozzle    Nozzle + line losses     Demand     Excess
+          L1      tip1-1/2  80.0 + 128.7          208.7 psi    0.0 psi
+          L2      fog250    100.0 + 2.8           102.8 psi  105.9 psi
+
+        ANSWER
+          Pump pressure: 208.7 psi at 850 gpm
+          Branch L1 (tip1-1/2) sets the pressure.
+          Throttle each leg of L2 at the pump by 105.9 psi, down to 102.8 psi.
+
+        """,
+    }
+  })
+}
+
+test "legs may leave a splitter, and have several hoses" with scenarios {
+  with_tool(() => {
+    write_file("coarse", us_with("share 0.1", "share 10"))
+    layout = "200x4 thief([200x2.5, 100x3 100x2.5] siamese tip1-1/8, 200x1.75 fog150)"
+    expect run_command("-t coarse '{layout}'") == CommandResult {
+      stdout: """
+        LAYOUT
+          200x4 thief([200x2.5, 100x3 100x2.5] siamese tip1-1/8, 200x1.75 fog150)
+
+        EQUIPMENT
+          4 x  1.75 in hose (50 ft section)
+          6 x  2.5 in hose (50 ft section)
+          2 x  3 in hose (50 ft section)
+          2 x  4 in hose (100 ft section)
+          1 x  thief splitter (3 outlets)
+          1 x  siamese appliance (2 inlets)
+          1 x  fog150 nozzle (150 gpm at 100 psi)
+          1 x  tip1-1/8 nozzle (265 gpm at 50 psi)
+
+        STEP 1. Add up the nozzles beyond each line
+          L1    pump to thief      265 + 150 = 415 gpm
+          L1.1  thief to tip1-1/8  265 gpm
+                legs to siamese    120 + 145 = 265 gpm
+          L1.2  thief to fog150    150 gpm
+
+        STEP 2. Find the pressure lost in each line
+          Friction loss = coefficient x (length / 100 ft) x (flow / 100 gpm)^2
+          Friction and height are rounded to the nearest 0.1 psi.
+          Legs share their line's flow, in portions of 10 gpm, to even out their losses.
+
+          L1    200 ft of 4 in hose           0.2 x (200/100) x (415/100)^2         6.9 psi
+                thief                         415 is over 350 gpm                  10.0 psi
+                total                                                              16.9 psi
+          L1.1  leg 1: 200 ft of 2.5 in hose  2 x (200/100) x (120/100)^2 = 5.8
+                leg 2: 100 ft of 3 in hose    0.8 x (100/100) x (145/100)^2 = 1.7
+                leg 2: 100 ft of 2.5 in hose  2 x (100/100) x (145/100)^2 = 4.2
+                legs                          greatest of 5.8, 1.7 + 4.2            5.9 psi
+                siamese                       265 isn't over 350 gpm                0.0 psi
+                total                                                               5.9 psi
+          L1.2  200 ft of 1.75 in hose        15.5 x (200/100) x (150/100)^2       69.8 psi
+
+        STEP 3. Add up each branch, from the pump to its nozzle
+          Branch  Nozzle    Nozzle + line losses     Demand     Excess
+          L1.1    tip1-1/8  50.0 + 16.9 + 5.9      72.8 psi  113.9 psi
+          L1.2    fog150    100.0 + 16.9 + 69.8   186.7 psi    0.0 psi
+
+        ANSWER
+          Pump pressure: 186.7 psi at 415 gpm
+          Branch L1.2 (fog150) sets the pressure.
+          Throttle each leg of L1.1 at the thief by 113.9 psi, down to 55.9 psi.
+
+        """,
+    }
+  })
+}
+
+test "legs need their inlets, their outlets and a share, and can't be below zero" with scenarios {
+  with_tool(() => {
+    expect run_command("-t us '[200x2.5, 200x2.5, 200x2.5] siamese fog250'") == CommandResult {
+      exit_code: 1,
+      stderr: """
+        hoselay: siamese has too few inlets: 2 for 3 legs
+          [200x2.5, 200x2.5, 200x2.5] siamese fog250
+                                      ^
+
+        """,
+    }
+
+    crowded = "200x4 wye([200x2.5, 200x2.5] siamese fog250, 200x1.75 fog150)"
+    expect run_command("-t us '{crowded}'") == CommandResult {
+      exit_code: 1,
+      stderr: "hoselay: wye has 2 outlets, but its lines and legs need 3\n  {crowded}\n        ^\n",
+    }
+
+    expect run_command("-t us '[400x2.5, 400x2.5] standpipe up 300 300x2.5 down 290 fog250'")
+      == below_zero("L1", "after height change 1 (up 300 ft)", "-7.5 psi")
+
+    write_file("own", us_with("share 0.1", ""))
+    expect run_command("-t own '200x2.5 fog250'")
+      == CommandResult { exit_code: 2, stderr: "hoselay: own: a line is missing: share FLOW\n" }
+  })
+}
+
 test "tables that are missing or wrong end with 2" with scenarios {
   with_tool(() => {
     expect run_command("-t x fog150")

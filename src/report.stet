@@ -3,7 +3,7 @@ import unicode
 import ./amounts { Amount, NonNegative, Positive, show }
 import ./answer { Answer, Branch }
 import ./equipment
-import ./layout { Lines, Step }
+import ./layout { Hose, Lines, Step }
 import ./losses
 import ./pressures { BelowZero }
 import ./shorthand
@@ -82,10 +82,18 @@ fn flows(pump: Supply, listed: [ListedLine], tables: Tables) -> Text {
         flow_sum(beyond, tables),
       ]
     })
+
+    if not each.line.legs.is_empty() { rows.push(shares_row(each.line, tables)) }
   }
 
   if pump.lines.size > 1 { rows.push(["Pump", "all lines", flow_sum(pump, tables)]) }
   unicode.format_table(rows, [])
+}
+
+fn shares_row(line: WorkedLine, tables: Tables) -> List<Text> {
+  :appliance(appliance) = line.steps[0].step else panic("legs go into an appliance")
+  shares = line.legs.map(leg => show(leg.share)).join(" + ")
+  ["", "legs to {appliance.name}", "{shares} = {flow_text(line.flow, tables)}"]
 }
 
 fn flow_sum(supply: Supply, tables: Tables) -> Text {
@@ -97,24 +105,53 @@ fn flow_sum(supply: Supply, tables: Tables) -> Text {
 fn line_losses(listed: [ListedLine], tables: Tables) -> Text {
   var rows = List<List<Text>>()
   for each in listed {
-    for index, (part, sum, loss) in loss_rows(each.line, tables) {
-      rows.push([if index == 0 { each.label } else { "" }, part, sum, pressure_text(loss, tables)])
+    first = rows.size
+    rows += leg_rows(each.line, tables)
+    for (part, sum, loss) in loss_rows(each.line, tables) {
+      rows.push(["", part, sum, pressure_text(loss, tables)])
     }
+
+    rows[first][0] = each.label
   }
 
   length = "{show(tables.friction.length)} {tables.units.length}"
   flow = flow_text(tables.friction.flow, tables)
-  """
+  var notes = """
     Friction loss = coefficient x (length / {length}) x (flow / {flow})^2
     Friction and height are rounded to the nearest {pressure_text(tables.rounding, tables)}.
-
-    {unicode.format_table(rows, [:left, :left, :left, :right])}
     """
+  if listed.any(each => not each.line.legs.is_empty()) {
+    portion = flow_text(tables.portion else panic("tables that allow legs have a portion"), tables)
+    notes.add("\nLegs share their line's flow, in portions of {portion}, to even out their losses.")
+  }
+
+  "{notes}\n\n{unicode.format_table(rows, [:left, :left, :left, :right])}"
+}
+
+// A row for each hose in each leg. These stop short of the last column, which adds up to the total.
+fn leg_rows(line: WorkedLine, tables: Tables) -> List<List<Text>> {
+  var rows = List<List<Text>>()
+  for index, leg in line.legs {
+    for worked in leg.hoses {
+      rows.push([
+        "",
+        "leg {index + 1}: {step_name(:hose(worked.hose), tables)}",
+        "{friction_sum(worked.hose, leg.share, tables)} = {figure(worked.loss, tables)}",
+      ])
+    }
+  }
+
+  rows
 }
 
 // Each row has a part of the line, how its loss is found, and that loss.
 fn loss_rows(line: WorkedLine, tables: Tables) -> List<(Text, Text, Amount)> {
   var rows = line.steps.map(step => step_row(step, line.flow, tables))
+  if not line.legs.is_empty() {
+    sums = line.legs.map(leg => leg.hoses.map(hose => figure(hose.loss, tables)).join(" + "))
+    rows.insert(0, ("legs", "greatest of {sums.join(", ")}", line.legs_loss))
+  }
+
   if line.end is :splitter(splitter, loss, _) {
     rows.push((splitter.name, threshold_reason(splitter.above, line.flow, tables), loss))
   }
@@ -136,17 +173,19 @@ fn threshold_reason(above: NonNegative, flow: Positive, tables: Tables) -> Text 
 fn step_row(worked: WorkedStep, flow: Positive, tables: Tables) -> (Text, Text, Amount) {
   per_height = show(tables.pressure_per_height)
   sum = match worked.step {
-    :hose(hose) => {
-      length_factor = "({show(hose.length)}/{show(tables.friction.length)})"
-      flow_factor = "({show(flow)}/{show(tables.friction.flow)})^2"
-      "{show(hose.size.coefficient)} x {length_factor} x {flow_factor}"
-    }
+    :hose(hose) => friction_sum(hose, flow, tables)
     :up(height) => "{per_height} x {show(height)}"
     :down(height) => "{per_height} x -{show(height)}"
     :appliance(appliance) => threshold_reason(appliance.above, flow, tables)
   }
 
   (step_name(worked.step, tables), sum, worked.loss)
+}
+
+fn friction_sum(hose: Hose, flow: Amount, tables: Tables) -> Text {
+  length_factor = "({show(hose.length)}/{show(tables.friction.length)})"
+  flow_factor = "({show(flow)}/{show(tables.friction.flow)})^2"
+  "{show(hose.size.coefficient)} x {length_factor} x {flow_factor}"
 }
 
 fn step_name(step: Step, tables: Tables) -> Text {
@@ -217,7 +256,8 @@ fn setter_sentence(branch: Branch) -> Text {
 }
 
 fn throttle_sentence(throttle: Throttle, tables: Tables) -> Text {
-  place = "{label(throttle.route)} at the {throttle.splitter else "pump"}"
+  legs = if throttle.has_legs { "each leg of " } else { "" }
+  place = "{legs}{label(throttle.route)} at the {throttle.splitter else "pump"}"
   drop = pressure_text(throttle.drop, tables)
   "Throttle {place} by {drop}, down to {pressure_text(throttle.pressure, tables)}."
 }
