@@ -23,8 +23,9 @@ pub data SplitterRow { name: Text, outlets: Int, loss: Int, above: Int }
 pub data ApplianceRow { name: Text, inlets: Int, loss: Int, above: Int }
 pub data NozzleRow { name: Text, flow: Int, pressure: Int }
 
-// One line of a layout, as an instructor might write it, with all that's beyond it.
-pub data Lay { parts: List<Part>, end: LayEnd }
+// One line of a layout, as an instructor might write it, with all that's beyond it. A leg's parts
+// are all hoses.
+pub data Lay { legs: List<List<Part>>, parts: List<Part>, end: LayEnd }
 pub type Part = hose(HoseRow, sections: Int) | up(Int) | down(Int) | appliance(ApplianceRow)
 pub type LayEnd = nozzle(NozzleRow) | splitter(SplitterRow, List<Lay>)
 
@@ -110,8 +111,18 @@ fn draw_academy(edit rng: random.Rng, extra_pressure: Int) -> Academy {
 
 fn draw_lays(edit rng: random.Rng, academy: Academy, outlets: Int, depth: Int) -> List<Lay> {
   var lays = List<Lay>()
-  for _ in 0..=rng.below(min(outlets, 4)) {
-    var parts = List<Part>()
+  count = 1 + rng.below(min(outlets, 4))
+  var spare = outlets - count
+  for _ in 0..count {
+    var legs = List<List<Part>>(), parts = List<Part>()
+    appliance = pick(edit rng, academy.appliances)
+    leg_count = min(1 + rng.below(4), min(appliance.inlets, spare + 1))
+    if leg_count > 1 {
+      for _ in 0..leg_count { legs.push(draw_leg(edit rng, academy)) }
+      parts.push(:appliance(appliance))
+      spare -= leg_count - 1
+    }
+
     for _ in 0..rng.below(5) {
       height = pick(edit rng, [100, 2_500, 20_000, 120_050])
       parts.push(match rng.below(5) {
@@ -129,10 +140,19 @@ fn draw_lays(edit rng: random.Rng, academy: Academy, outlets: Int, depth: Int) -
       :nozzle(pick(edit rng, academy.nozzles))
     }
 
-    lays.push(Lay { parts, end })
+    lays.push(Lay { legs, parts, end })
   }
 
   lays
+}
+
+fn draw_leg(edit rng: random.Rng, academy: Academy) -> List<Part> {
+  var hoses = List<Part>()
+  for _ in 0..=rng.below(3) {
+    hoses.push(:hose(pick(edit rng, academy.hoses), 1 + rng.below(2)))
+  }
+
+  hoses
 }
 
 // Writes thousandths with at least `places` decimal places, and no other trailing zero.
@@ -178,17 +198,22 @@ pub fn Lesson.layout_text(self) -> Text { written(@lays) }
 fn written(lays: [Lay]) -> Text {
   lays
     .map(lay => {
-      parts = lay.parts.map(part => match part {
-        :hose(row, sections) => "{number(sections * row.section, 1)}X{number(row.diameter, 3)} "
-        :up(height) => "+{number(height)} "
-        :down(height) => "-{number(height)} "
-        :appliance(row) => "{row.name.upper_ascii()} "
-      })
-
-      parts.join("") + match lay.end {
+      legs = if lay.legs.is_empty() { "" } else { "[{lay.legs.map(written_parts).join(",")}]" }
+      legs + written_parts(lay.parts) + match lay.end {
         :nozzle(row) => row.name.upper_ascii()
         :splitter(row, beyond) => "{row.name.lower_ascii()} ({written(beyond)})"
       }
     })
     .join(",")
+}
+
+fn written_parts(parts: List<Part>) -> Text {
+  words = parts.map(part => match part {
+    :hose(row, sections) => "{number(sections * row.section, 1)}X{number(row.diameter, 3)} "
+    :up(height) => "+{number(height)} "
+    :down(height) => "-{number(height)} "
+    :appliance(row) => "{row.name.upper_ascii()} "
+  })
+
+  words.join("")
 }

@@ -11,7 +11,7 @@ pub fn page(lesson: Lesson) -> List<Text> {
   lines.push("STEP 1. Add up the nozzles beyond each line")
   lines += flow_rows(runs, lesson)
   lines.push("STEP 2. Find the pressure lost in each line")
-  lines += friction_notes(academy) + runs.flat_map(run => loss_rows(run, academy))
+  lines += friction_notes(runs, academy) + runs.flat_map(run => loss_rows(run, academy))
   lines.push("STEP 3. Add up each branch, from the pump to its nozzle")
   lines += demand_rows(runs, academy)
   lines.push("ANSWER")
@@ -50,9 +50,9 @@ fn flow(lay: Lay) -> Int {
   }
 }
 
-fn joined_parts(lay: Lay) -> List<Part> {
+fn joined(written: [Part]) -> List<Part> {
   var parts = List<Part>()
-  for part in lay.parts {
+  for part in written {
     parts += match (parts.pop(), part) {
       (some(:hose(a, first)), :hose(b, second)) if a == b => [:hose(a, first + second)]
       (some(:up(a)), :up(b)) => [:up(a + b)]
@@ -84,12 +84,54 @@ fn part_loss(part: Part, through: Int, academy: Academy) -> Int {
   }
 }
 
+// A leg's friction, unrounded, but for the divisor that all legs have.
+fn unrounded(leg: [Part], share: Int) -> i128 {
+  leg.sum(part => {
+    :hose(row, sections) = part else panic("a leg has only hoses")
+    i128(row.coefficient) * sections * row.section * share * share
+  })
+}
+
+// Deals the line's flow a portion at a time, with any smaller remainder last.
+fn shares(lay: Lay, academy: Academy) -> List<Int> {
+  var dealt = List.filled(lay.legs.size, 0), left = flow(lay)
+  while left > 0 and not lay.legs.is_empty() {
+    portion = min(left, academy.portion)
+    var best = 0
+    for at, leg in lay.legs {
+      if unrounded(leg, dealt[at] + portion) < unrounded(lay.legs[best], dealt[best] + portion) {
+        best = at
+      }
+    }
+
+    dealt[best] += portion
+    left -= portion
+  }
+
+  dealt
+}
+
+// The loss of each hose in each leg.
+fn leg_losses(lay: Lay, academy: Academy) -> List<List<Int>> {
+  dealt = shares(lay, academy)
+  List.filled_by(
+    dealt.size,
+    at => joined(lay.legs[at]).map(part => part_loss(part, dealt[at], academy)),
+  )
+}
+
+fn legs_loss(lay: Lay, academy: Academy) -> Int {
+  leg_losses(lay, academy).map(leg => leg.sum()).max() else 0
+}
+
 fn end_loss(lay: Lay) -> Int {
   if lay.end is :splitter(row, _) and flow(lay) > row.above { row.loss } else { 0 }
 }
 
 fn line_loss(lay: Lay, academy: Academy) -> Int {
-  joined_parts(lay).sum(part => part_loss(part, flow(lay), academy)) + end_loss(lay)
+  legs_loss(lay, academy)
+    + joined(lay.parts).sum(part => part_loss(part, flow(lay), academy))
+    + end_loss(lay)
 }
 
 fn Run.nozzle(self) -> NozzleRow? {
@@ -110,16 +152,8 @@ fn shared_excess(label: Str, runs: [Run]) -> Int {
 fn normalized(lays: [Lay]) -> Text {
   var lines = List<Text>()
   for lay in lays {
-    var line = ""
-    for part in joined_parts(lay) {
-      line.add(match part {
-        :hose(row, sections) => "{number(sections * row.section)}x{number(row.diameter)} "
-        :up(height) => "up {number(height)} "
-        :down(height) => "down {number(height)} "
-        :appliance(row) => "{row.name} "
-      })
-    }
-
+    legs = lay.legs.map(leg => "{normalized_parts(leg).trim()}").join(", ")
+    line = (if legs == "" { "" } else { "[{legs}] " }) + normalized_parts(lay.parts)
     lines.push(match lay.end {
       :nozzle(row) => "{line}{row.name}"
       :splitter(row, beyond) => "{line}{row.name}({normalized(beyond)})"
@@ -129,11 +163,22 @@ fn normalized(lays: [Lay]) -> Text {
   lines.join(", ")
 }
 
+fn normalized_parts(parts: [Part]) -> Text {
+  words = joined(parts).map(part => match part {
+    :hose(row, sections) => "{number(sections * row.section)}x{number(row.diameter)} "
+    :up(height) => "up {number(height)} "
+    :down(height) => "down {number(height)} "
+    :appliance(row) => "{row.name} "
+  })
+
+  words.join("")
+}
+
 fn equipment_rows(runs: [Run], academy: Academy) -> List<Text> {
   var rows = List<Text>()
   for row in academy.hoses {
     count = runs
-      .flat_map(run => run.lay.parts)
+      .flat_map(run => run.lay.legs.flat_map(leg => leg) + run.lay.parts)
       .sum(part => if part is :hose(used, sections) and used == row { sections } else { 0 })
     section = "{academy.length(row.section)} section"
     rows.push("{count} x  {number(row.diameter)} {academy.diameter_unit} hose ({section})")
@@ -166,6 +211,11 @@ fn flow_rows(runs: [Run], lesson: Lesson) -> List<Text> {
       :nozzle(row) => "{start} {row.name}  {academy.flow(row.flow)}"
       :splitter(row, beyond) => "{start} {row.name}  {flow_sum(beyond, academy)}"
     })
+
+    if not run.lay.legs.is_empty() and run.lay.parts[0] is :appliance(row) {
+      terms = shares(run.lay, academy).map(share => number(share)).join(" + ")
+      rows.push("legs to {row.name}  {terms} = {academy.flow(flow(run.lay))}")
+    }
   }
 
   if lesson.lays.size > 1 {
@@ -180,18 +230,38 @@ fn flow_sum(lays: [Lay], academy: Academy) -> Text {
   "{terms}{academy.flow(lays.sum(flow))}"
 }
 
-fn friction_notes(academy: Academy) -> List<Text> {
+fn friction_notes(runs: [Run], academy: Academy) -> List<Text> {
   length = academy.length(academy.basis_length)
-  [
+  var notes: List<Text> = [
     "Friction loss = coefficient x (length / {length}) x (flow / {academy.flow(academy.basis_flow)})^2",
     "Friction and height are rounded to the nearest {academy.pressure(academy.rounding)}.",
   ]
+  if runs.any(run => run.lay.legs.size > 0) {
+    portion = academy.flow(academy.portion)
+    notes.push("Legs share their line's flow, in portions of {portion}, to even out their losses.")
+  }
+
+  notes
+}
+
+fn leg_rows(lay: Lay, academy: Academy) -> List<Text> {
+  if lay.legs.is_empty() { return [] }
+  var rows = List<Text>()
+  for at, share in shares(lay, academy) {
+    for part in joined(lay.legs[at]) {
+      loss = academy.figure(part_loss(part, share, academy))
+      rows.push("leg {at + 1}: {part_working(part, share, academy)} = {loss}")
+    }
+  }
+
+  sums = leg_losses(lay, academy).map(leg => leg.map(loss => academy.figure(loss)).join(" + "))
+  rows + ["legs  greatest of {sums.join(", ")}  {academy.pressure(legs_loss(lay, academy))}"]
 }
 
 fn loss_rows(run: Run, academy: Academy) -> List<Text> {
   through = flow(run.lay)
-  var rows = List<Text>()
-  for part in joined_parts(run.lay) {
+  var rows = leg_rows(run.lay, academy)
+  for part in joined(run.lay.parts) {
     loss = part_loss(part, through, academy)
     rows.push("{part_working(part, through, academy)}  {academy.pressure(loss)}")
   }
@@ -267,7 +337,8 @@ fn answer_rows(runs: [Run], lesson: Lesson) -> List<Text> {
     drop = run.drop(runs)
     if drop > 0 {
       setting = "by {academy.pressure(drop)}, down to {academy.pressure(run.start_pressure(runs))}"
-      throttles.push("Throttle {run.label} at the {run.source} {setting}.")
+      what = if run.lay.legs.is_empty() { run.label } else { "each leg of {run.label}" }
+      throttles.push("Throttle {what} at the {run.source} {setting}.")
     }
   }
 
@@ -283,7 +354,8 @@ pub fn refusal(lesson: Lesson) -> Text? {
   for run in runs {
     var pressure = run.start_pressure(runs)
     var places: List<(Text, Int)> = [("at its start", pressure)]
-    for part in joined_parts(run.lay) {
+    pressure -= legs_loss(run.lay, academy)
+    for part in joined(run.lay.parts) {
       pressure -= part_loss(part, flow(run.lay), academy)
       change = match part {
         :hose(_, _) | :appliance(_) => continue

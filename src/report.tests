@@ -148,16 +148,16 @@ test "a crew that follows the printed answer gives each nozzle its rating" (seed
   for lesson in answered_lessons(seed) {
     page = printed(lesson.layout_text(), tables_file.parse(lesson.tables_text()))
 
-    // A line's last row has its whole loss.
+    // A line's last row has its whole loss. The sentences above the rows have no columns.
     var lost = Map<Text, Amount>(), current = ""
-    for row in rows_under("STEP 2", page)[2..] {
+    for row in rows_under("STEP 2", page).filter(each => each.size > 1) {
       if row[0].starts_with("L") { current = row[0] }
       lost[current] = amount(row[row.size - 1].cut(' ').0)
     }
 
     var pump = Amount(0)
     for row in rows_under("ANSWER", page) {
-      match row[0].words().list() {
+      match row[0].replace("each leg of ", "").words().list() {
         ["Pump", "pressure:", pressure, ..] => pump = amount(pressure)
         ["Throttle", line, "at", "the", _, "by", drop, ..] => {
           expect amount(drop) > 0
