@@ -1,5 +1,5 @@
 // What it takes to build a layout.
-import ./layout { Hose, Line, Step, is_buildable }
+import ./layout { Hose, Leg, Line, Step, is_buildable }
 import ./tables { Appliance, HoseSize, Nozzle, Splitter, Tables }
 
 // `:section` is one section of hose.
@@ -77,13 +77,16 @@ fn count_in_line(item: Item, line: Line) -> i128 {
   claim result == used_in(item, line)
 
   var total: i128 = 0
-  for leg in line.legs {
-    for hose in leg {
-      if item == :section(hose.size) { total += hose.sections() }
-    }
+  for at, leg in line.legs {
+    invariant total == line.legs[..at].sum(each => sections_in_leg(item, each))
+
+    total += count_in_leg(item, leg)
   }
 
-  for step in line.steps {
+  spec in_legs = total
+  for at, step in line.steps {
+    invariant total == in_legs + line.steps[..at].sum(each => used_in_step(item, each))
+
     if step is :hose(hose) and item == :section(hose.size) { total += hose.sections() }
     if step is :appliance(appliance) and item == :appliance(appliance) { total += 1 }
   }
@@ -99,9 +102,20 @@ fn count_in_line(item: Item, line: Line) -> i128 {
   total
 }
 
+fn count_in_leg(item: Item, leg: Leg) -> i128 {
+  claim result == sections_in_leg(item, leg)
+
+  var total: i128 = 0
+  for hose in leg {
+    if item == :section(hose.size) { total += hose.sections() }
+  }
+
+  total
+}
+
 // How many of `item` are in a line, and beyond it.
 spec fn used_in(item: Item, line: Line) -> Int {
-  in_legs = line.legs.sum(leg => leg.sum(hose => sections_in(item, hose)))
+  in_legs = line.legs.sum(leg => sections_in_leg(item, leg))
   in_legs + line.steps.sum(step => used_in_step(item, step)) + match line.end {
     :nozzle(nozzle) => if item is :nozzle(wanted) and wanted == nozzle { 1 } else { 0 }
     :splitter(splitter, lines) => lines.sum(each => used_in(item, each))
@@ -116,6 +130,8 @@ spec fn used_in_step(item: Item, step: Step) -> Int {
     :up(_) | :down(_) => 0
   }
 }
+
+spec fn sections_in_leg(item: Item, leg: Leg) -> Int { leg.sum(hose => sections_in(item, hose)) }
 
 spec fn sections_in(item: Item, hose: Hose) -> Int {
   if item is :section(size) and hose.size == size {

@@ -91,6 +91,19 @@ pub fn add_step(edit steps: List<Step>, step: Step) {
 
 // Adds a hose to the end of a leg, and joins it as `add_step` would.
 pub fn add_hose(edit leg: Leg, hose: Hose) {
+  // The leg gains just this hose, at its end.
+  claim if succeeds {
+    last = (old leg).size - 1
+    if (old leg)[last].size == hose.size {
+      leg.size == last + 1
+        and leg[..last] == (old leg)[..last]
+        and leg[last].size == hose.size
+        and leg[last].length.units == (old leg)[last].length.units + hose.length.units
+    } else {
+      leg == old leg + [hose]
+    }
+  }
+
   if leg[leg.size - 1].joined(hose) is some(both) {
     leg[leg.size - 1] = both
   } else {
@@ -101,16 +114,26 @@ pub fn add_hose(edit leg: Leg, hose: Hose) {
 // How many of its splitter's outlets the line takes.
 pub fn Line.outlets(self) -> Int { max(@legs.size, 1) }
 
-// Whether the line, and all that's beyond it, uses only equipment that's in the tables, and has no
-// splitter with more lines than outlets.
+// Whether the line, and all that's beyond it, uses only equipment that's in the tables, and has an
+// outlet for each line or leg that leaves a splitter, and an inlet for each leg.
 pub spec fn is_buildable(line: Line, tables: Tables) -> Bool {
-  (every step in line.steps { is_stocked(step, tables) }) and is_buildable_end(line.end, tables)
+  (every leg in line.legs { is_stocked_leg(leg, tables) })
+    and (line.legs.size == 0 or has_inlets(line.steps, line.legs.size))
+    and (every step in line.steps { is_stocked(step, tables) })
+    and is_buildable_end(line.end, tables)
+}
+
+// Whether this many legs can go into the first of the steps.
+pub spec fn has_inlets(steps: [Step], legs: Int) -> Bool {
+  steps.size > 0 and steps[0] is :appliance(appliance) and 2 <= legs <= appliance.inlets
 }
 
 pub spec fn is_buildable_end(end: End, tables: Tables) -> Bool {
   match end {
     :nozzle(nozzle) => tables.nozzles.has(nozzle)
     :splitter(splitter, lines) => tables.splitters.has(splitter)
+      and lines.sum(line => if line.legs.size == 0 { 1 } else { line.legs.size })
+        <= splitter.outlets
       and lines.size <= splitter.outlets
       and every line in lines { is_buildable(line, tables) }
   }
@@ -122,6 +145,10 @@ pub spec fn is_stocked(step: Step, tables: Tables) -> Bool {
     :appliance(appliance) => tables.appliances.has(appliance)
     :up(_) | :down(_) => true
   }
+}
+
+pub spec fn is_stocked_leg(leg: Leg, tables: Tables) -> Bool {
+  every hose in leg { tables.hoses.has(hose.size) }
 }
 
 pub spec fn are_alike(a: Step, b: Step) -> Bool {

@@ -10,6 +10,7 @@ import scan { ParseError, Scanner }
 import ./amounts { Positive, show }
 import ./layout {
   End, Hose, Leg, Line, Lines, Step, add_hose, add_step, is_buildable, is_buildable_end, is_stocked,
+  is_stocked_leg,
 }
 import ./tables { Appliance, Splitter, Tables, is_name_char, name_key }
 
@@ -79,6 +80,10 @@ fn parse_line(edit input: Scanner, tables: Tables, depth: Int) -> Line {
 
 // Returns no legs, and consumes only spaces, if what comes next isn't a bracket.
 fn parse_legs(edit input: Scanner, tables: Tables) -> List<Leg> {
+  claim if succeeds {
+    result.size != 1 and every leg in result { is_stocked_leg(leg, tables) }
+  }
+
   start = next_offset(edit input)
   if not eat(edit input, "[") { return [] }
 
@@ -96,6 +101,8 @@ fn parse_legs(edit input: Scanner, tables: Tables) -> List<Leg> {
 }
 
 fn parse_leg(edit input: Scanner, tables: Tables) -> Leg {
+  claim if succeeds { is_stocked_leg(result, tables) }
+
   if not is_at_hose(edit input) { fail input.error("expected a hose: a leg has only hoses") }
   var leg: Leg = [parse_hose(edit input, tables)]
   while is_at_hose(edit input) { add_hose(edit leg, parse_hose(edit input, tables)) }
@@ -104,6 +111,8 @@ fn parse_leg(edit input: Scanner, tables: Tables) -> Leg {
 
 // Reads the appliance that a line's legs go into.
 fn parse_joining_appliance(edit input: Scanner, tables: Tables, leg_count: Size) -> Appliance {
+  claim if succeeds { tables.appliances.has(result) and leg_count <= result.inlets }
+
   start = next_offset(edit input)
   appliance = parse_appliance(edit input, tables)
     else fail input.error("expected an appliance's name after the legs")
@@ -132,6 +141,8 @@ fn parse_step(edit input: Scanner, tables: Tables) -> Step? {
 
 // Returns none, and consumes nothing, if what comes next isn't an appliance's name.
 fn parse_appliance(edit input: Scanner, tables: Tables) -> Appliance? {
+  claim if result is some(appliance) { tables.appliances.has(appliance) }
+
   var ahead = input
   key = next_key(edit ahead)
   appliance = try tables.appliances.first_where(each => name_key(each.name) == key)

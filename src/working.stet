@@ -123,6 +123,8 @@ pub spec fn is_worked_line(worked: WorkedLine, line: Line, tables: Tables) -> Bo
   flow = nozzle_flow(line)
   before_end = worked.legs_loss.units + worked.steps.sum(step => step.loss.units)
   worked.flow.units == flow
+    and legs.are_worked(worked.legs, line.legs, flow, tables)
+    and legs.is_greatest_loss(worked.legs_loss, worked.legs)
     and are_worked_steps(worked.steps, line.steps, flow, tables)
     and match worked.end {
       :nozzle(nozzle) => line.end == :nozzle(nozzle)
