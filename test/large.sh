@@ -9,6 +9,8 @@ height 0.5
 round 0.1
 hose 2 coefficient 8 section 50
 splitter y outlets 100000 loss 1
+appliance s inlets 100000 loss 1
+share 0.000000001
 nozzle n flow 100 pressure 50
 END
 
@@ -24,6 +26,13 @@ expect_pump "$(repeat 15000 '50x2 +1 ')n" '67550.0 psi at 100 gpm'
 expect_pump "$(repeat 100 'y(')$(repeat 17999 '50x2 n,')50x2 n$(repeat 100 ')')" \
   '154.0 psi at 1800000 gpm'
 
+# Each line with legs shares 100 billion portions.
+expect_pump "[$(repeat 24999 '50x2,')50x2]s n" '51.0 psi at 100 gpm'
+grep -qF "legs to s  $(repeat 100 '0.004 + ')" out
+expect_pump "$(repeat 6999 '[50x2,200x2]s n,')[50x2,200x2]s n" '52.8 psi at 700000 gpm'
+test "$(grep -cF '66.666666667 + 33.333333333 = 100 gpm' out)" = 7000
+expect_pump "$(repeat 60000 's ')n" '60050.0 psi at 100 gpm'
+
 expect_refusal() {
   code=0
   "$PROGRAM" --tables tables "$1" > out 2> err || code=$?
@@ -33,6 +42,7 @@ expect_refusal() {
 }
 
 expect_refusal "$(repeat 60000 'y(')" 'nested more than 100 deep'
+expect_refusal "$(repeat 120000 '[')" 'a leg has only hoses'
 expect_refusal "$(repeat 15000 '50x2 +1 ')-101 n" \
   'L1 works out below zero pressure after height change 15000 (up 1 ft): -0.5 psi'
 expect_refusal "$(repeat 100 'y(')$(repeat 17999 '50x2 n,')-101 n$(repeat 100 ')')" \
