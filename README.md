@@ -56,6 +56,8 @@ Write each line in the order that the water flows. Names come from the tables, i
 |-|-|
 | `200x2.5` | a hose, as length x diameter |
 | `up 20` or `+20`, `down 20` or `-20` | a height change |
+| `standpipe` | an appliance, anywhere in a line |
+| `[150x3, 150x2.5] siamese` | legs laid side by side at the start of a line, and their appliance |
 | `fog150` | a nozzle, which ends the line |
 | `wye(LINE, LINE)` | a splitter, which ends the line, and the lines that leave it |
 | `LINE, LINE` | several lines from the pump |
@@ -63,8 +65,20 @@ Write each line in the order that the water flows. Names come from the tables, i
 In the exercise, L1 is the pump's first line, and L1.2 is the second line from L1's splitter. A
 branch is the whole way from the pump to a nozzle, and has the name of its last line.
 
-A layout is a tree, so there's no way to write lines that join up again, as twin lines into a
-siamese do.
+## Twin lines
+A line may begin with two or more legs, as in:
+
+    [150x3, 150x2.5] standpipe up 100 wye(150x1.75 fog150, 100x1.75 tip7/8)
+
+A leg is one or more hoses and nothing else, so write a height change along the legs after their
+appliance. Each leg takes an inlet of the appliance, and an outlet of any splitter that its line
+leaves. Legs can't branch, or come from different splitters.
+
+The legs share their line's flow as if it were dealt a portion at a time, with any smaller remainder
+last. Each portion goes to the leg whose unrounded friction loss would be least after taking it, or
+the first such leg on a tie, so a share may be 0. Each hose in a leg loses friction at that leg's
+share, rounded as usual, and the line counts the greatest leg's loss, once. Legs have no labels and
+aren't branches, and a line with legs is throttled as one, by the same amount on each leg.
 
 ## Layouts that work out below zero
 A height change happens along the hose written before it, back to the previous height change or the
@@ -84,8 +98,8 @@ a layout that a crew could only pump in one of those ways.
 
 ## The tables
 Copy [tables/us.txt](tables/us.txt) or [tables/metric.txt](tables/metric.txt), and put in your own
-figures. `#` starts a comment. The first four lines below are needed once each, and the others are
-repeated for each piece of equipment.
+figures. `#` starts a comment. The first four lines below are needed once each, and so is `share` if
+any appliance has several inlets. The others are repeated for each piece of equipment.
 
 | Line | Meaning |
 |-|-|
@@ -93,15 +107,21 @@ repeated for each piece of equipment.
 | `friction length 100 flow 100` | Friction loss is coefficient x (length / 100) x (flow / 100)^2. |
 | `height 0.5` | The pressure for each unit of height, in the length unit. |
 | `round 0.1` | Each friction loss and height change is rounded to a multiple of this. |
+| `share 0.1` | Legs share their line's flow in portions of this size. |
 | `hose 1.75 coefficient 15.5 section 50` | A diameter, its coefficient and the length of a section. |
 | `splitter wye outlets 2 loss 10 above 350` | Its loss counts above that flow, or always if there's no `above`. |
+| `appliance siamese inlets 2 loss 10 above 350` | Its loss counts as a splitter's does, by the line's whole flow. |
 | `nozzle fog150 flow 150 pressure 100` | What the nozzle is rated for. |
 
 ## What's proved, and what's tested
 These are proved for any tables, and for every layout that gets an answer:
-- **Flows.** The flow in each hose is the sum of the nozzles beyond it.
+- **Flows.** The flow in each hose is the sum of the nozzles beyond it. A line's legs count as one
+  hose, so their shares add up to exactly that.
+- **Shares.** They're just what dealing a portion at a time would give. No other way to deal those
+  portions makes the greatest unrounded leg loss smaller.
 - **Losses.** Each friction loss and height change is the formula's exact value, rounded to the
-  nearest step. A splitter's loss counts just when the flow is over its threshold.
+  nearest step. A splitter's or an appliance's loss counts just when the flow is over its threshold.
+  A line's loss includes that of its greatest leg, once.
 - **Branches.** There's one for each nozzle, with the route to it and the loss of each line on the
   way. Its demand is the nozzle's pressure plus those losses. The pump pressure is the highest
   demand, and each branch's excess is the difference. The losses are the rounded ones, so in a near
@@ -113,9 +133,12 @@ These are proved for any tables, and for every layout that gets an answer:
 - **The answer's sentences.** There's one for every throttle, however small, and one for each branch
   with no excess and for no other branch.
 - **Equipment.** The list has every item that the layout uses, once, with its count, and nothing
-  else. Every hose is a whole number of sections, and no splitter has more lines than outlets.
+  else. Every hose is a whole number of sections, and every line and leg has its outlet on a
+  splitter. Legs go into an appliance that has an inlet for each.
 - **Tables.** No diameter or name has two entries. Which spellings count as one name is only tested.
-- **Joining.** Joining like steps keeps a line's length of each size of hose, its climb and its fall.
+  There's a `share` if any appliance has several inlets.
+- **Joining.** Joining like steps keeps a line's or a leg's length of each size of hose, and a line's
+  climb and fall. Nothing is joined to an appliance, or across one.
 
 The refusal is proved too, for any layout whose flows and losses aren't too large to work out. It's
 refused as below zero just when one of the places above is below zero. The line, the place and the
@@ -128,12 +151,13 @@ So these are only tested:
 - that the normalized line reads back as the same layout, and gives the same page
 - the words, labels and figures in each printed row and sentence, and that each one reaches the page
 - the error messages and the exit codes
+- that the shares are found promptly
 
 For generated academies, each with its own units and tables, the tests compare each refusal's
 message, and each whole page apart from its spacing, with a separate, plain model. They also read the
 printed answer as a crew would, and check that each nozzle gets its rating. Those figures have up to
-3 decimal places, and their splitters nest up to 3 deep. Figures of any size, with all 9 places, are
-generated for three small layouts, which have no friction loss. Very large layouts have only fixed
-tests.
+3 decimal places, their splitters nest up to 3 deep, and their lines have up to 4 legs. Figures of
+any size, with all 9 places, are generated for three small layouts, which have no friction loss and
+no legs. Very large layouts, and shares of billions of portions, have only fixed tests.
 
 A figure that's too large is caught at run time, and refused.

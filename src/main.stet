@@ -13,12 +13,16 @@ import ./tables_file { BadTables }
 
 // Expands a hose layout, written on one line, into a worked pump pressure exercise.
 //
-// Write each hose as LENGTHxDIAMETER, a height change as "up 20" or "down 20", and splitters and
-// nozzles by their names in the tables. Put a splitter's lines in parentheses, as in
+// Write each hose as LENGTHxDIAMETER, a height change as "up 20" or "down 20", and splitters,
+// appliances and nozzles by their names in the tables. Put a splitter's lines in parentheses, as in
 // '200x2.5 wye(150x1.75 fog150, 100x1.75 up 20 fog125)'.
+//
+// A line may begin with legs of hose that are laid side by side. Put them in square brackets, and
+// then name their appliance, as in '[150x3, 150x2.5] standpipe up 100 150x1.75 fog150'. Legs can't
+// branch, or come from different splitters.
 data Options {
-  tables: cli.File,  // the academy's units, hoses, splitters and nozzles
-  layout: Words,     // the layout, in quotes if it has parentheses
+  tables: cli.File,  // the academy's units, hoses, splitters, appliances and nozzles
+  layout: Words,     // the layout, in quotes if it has parentheses or brackets
 }
 
 type Words = List<Text> where it.size > 0

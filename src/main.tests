@@ -383,6 +383,7 @@ test "the tables and the layout are both needed" with scenarios {
     expect run_command("fog150").exit_code == 2
     expect run_command("-t us").exit_code == 2
     expect run_command("--help").stdout.contains("LENGTHxDIAMETER")
+    expect run_command("--help").stdout.contains("[150x3, 150x2.5] standpipe")
   })
 }
 
