@@ -133,8 +133,8 @@ These are proved for any tables, and for every layout that gets an answer:
 - **The answer's sentences.** There's one for every throttle, however small, and one for each branch
   with no excess and for no other branch.
 - **Equipment.** The list has every item that the layout uses, once, with its count, and nothing
-  else. Every hose is a whole number of sections, and every line and leg has its outlet on a
-  splitter. Legs go into an appliance that has an inlet for each.
+  else. Every hose is a whole number of sections, and no splitter feeds more lines and legs than
+  it has outlets. Legs go into an appliance that has an inlet for each.
 - **Tables.** No diameter or name has two entries. Which spellings count as one name is only tested.
   There's a `share` if any appliance has several inlets.
 - **Joining.** Joining like steps keeps a line's or a leg's length of each size of hose, and a line's
