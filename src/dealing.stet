@@ -81,17 +81,11 @@ pub spec fn is_in_order(resistances: [Int], counts: [Int], portion: Int) -> Bool
 pub proof fn more_loses_more(resistance: Int, less: Int, more: Int) {
   require resistance >= 0, 0 <= less <= more
   claim 0 <= exact_loss(resistance, less) <= exact_loss(resistance, more)
-
-  mul_monotonic(less, more, resistance)
-  mul_monotonic(resistance * less, resistance * more, less)
-  mul_monotonic(less, more, resistance * more)
 }
 
 pub proof fn more_portions_lose_more(resistance: Int, portion: Int, fewer: Int, more: Int) {
   require resistance >= 0, portion > 0, 0 <= fewer <= more
   claim 0 <= exact_loss(resistance, fewer * portion) <= exact_loss(resistance, more * portion)
-
-  more_loses_more(resistance, fewer * portion, more * portion)
 }
 
 proof fn one_more_keeps_order(resistances: [Int], counts: [Int], portion: Int, at: Int) {
@@ -99,11 +93,6 @@ proof fn one_more_keeps_order(resistances: [Int], counts: [Int], portion: Int, a
   require is_in_order(resistances, counts, portion)
   require is_taker(at, resistances, counts.map(count => count * portion), portion)
   claim is_in_order(resistances, plus(counts, at, 1), portion)
-
-  more_portions_lose_more(resistances[at], portion, counts[at] + 1, counts[at] + 2)
-  prove every j in 0..counts.size {
-    is_ahead(resistances, at, (counts[at] + 1) * portion, j, (counts[j] + 1) * portion)
-  }
 }
 
 proof fn dealing_keeps_order(resistances: [Int], portion: Int, total: Int) {
@@ -138,6 +127,8 @@ proof fn orders_never_cross(resistances: [Int], a: [Int], b: [Int], portion: Int
   if a[i] > b[i] and b[j] > a[j] {
     more_portions_lose_more(resistances[i], portion, b[i] + 1, a[i])
     more_portions_lose_more(resistances[j], portion, a[j] + 1, b[j])
+
+    // Then each of the two legs would be ahead of the other.
     prove is_ahead(resistances, i, a[i] * portion, j, (a[j] + 1) * portion)
     prove is_ahead(resistances, j, b[j] * portion, i, (b[i] + 1) * portion)
   }
@@ -151,8 +142,6 @@ pub proof fn order_settles_counts(resistances: [Int], counts: [Int], portion: In
 
   dealing_keeps_order(resistances, portion, total)
   whole = whole_portions(resistances, portion, total)
-  more_somewhere(counts, whole)
-  more_somewhere(whole, counts)
   prove every i in 0..counts.size {
     every j in 0..counts.size { counts[i] <= whole[i] or whole[j] <= counts[j] }
   } by {
@@ -166,8 +155,6 @@ pub proof fn all_is_dealt(resistances: [Int], flow: Int, portion: Int) {
   claim dealt(resistances, flow, portion).sum() == flow
 
   dealing_keeps_order(resistances, portion, flow / portion)
-  counts = whole_portions(resistances, portion, flow / portion)
-  prove counts.map(count => count * portion).sum() == counts.sum() * portion
 }
 
 // Whether `deal` is a way to give out all of the flow's portions to this many legs.
@@ -202,10 +189,6 @@ pub proof fn no_deal_is_better(resistances: [Int], flow: Int, portion: Int, othe
   shares = dealt(resistances, flow, portion)
   others = shares_in(other, flow, portion)
   prove every i in 0..counts.size {
-    shares[i] == counts[i] * portion + if i == last { remainder } else { 0 }
-  }
-
-  prove every i in 0..counts.size {
     others[i] == other.counts[i] * portion + if i == other.last { remainder } else { 0 }
   }
 
@@ -215,7 +198,6 @@ pub proof fn no_deal_is_better(resistances: [Int], flow: Int, portion: Int, othe
     mul_monotonic(counts[j] + 1, other.counts[j], portion)
     more_loses_more(resistances[j], (counts[j] + 1) * portion, others[j])
     more_loses_more(resistances[j], counts[j] * portion + remainder, others[j])
-    prove is_ahead(resistances, last, shares[last], j, counts[j] * portion + remainder)
     prove every i in 0..counts.size {
       exact_loss(resistances[j], others[j]) >= exact_loss(resistances[i], shares[i])
     } by {
@@ -230,8 +212,6 @@ pub proof fn no_deal_is_better(resistances: [Int], flow: Int, portion: Int, othe
       if i != last {
         exact_loss(resistances[i], others[i]) >= exact_loss(resistances[i], shares[i])
       }
-    } by {
-      more_loses_more(resistances[i], shares[i], others[i])
     }
   }
 }

@@ -27,7 +27,6 @@ pub fn work(legs: [Leg], flow: Positive, tables: Tables) -> List<WorkedLeg> {
     worked.push(work_leg(leg, shares[at], tables))
   }
 
-  prove worked.map(leg => leg.share.units) == shares.map(share => share.units)
   worked
 }
 

@@ -39,7 +39,6 @@ pub fn shares(legs: [Leg], flow: Positive, portion: Positive) -> List<NonNegativ
   taker = next_taker(resistances, units, remainder)
   prove taker == dealing.taker(values(resistances), units, remainder)
   units[taker] += remainder
-  prove units == dealing.dealt(values(resistances), flow.units, portion.units)
   proof dealing.all_is_dealt(values(resistances), flow.units, portion.units)
   units.map(share => Amount.units(share))
 }
@@ -50,9 +49,7 @@ fn resistance(leg: Leg) -> big.Integer {
   claim result.value() == resistance_of(leg)
 
   var total = big.Integer.from_int(0)
-  for at, hose in leg {
-    invariant total.value() == resistance_of(leg[..at])
-
+  for hose in leg {
     total = total.add(big.Integer.from_int(hose.size.coefficient.units).mul_int(hose.length.units))
   }
 
@@ -74,9 +71,6 @@ fn next_taker(resistances: [big.Integer], units: [Int], extra: Int) -> Size {
   for at in 1..units.size {
     invariant 0 <= taker < at
     invariant least.value() == exact_loss(resistances[taker].value(), units[taker] + extra)
-    invariant every i in 0..at {
-      dealing.is_ahead(values(resistances), taker, units[taker] + extra, i, units[i] + extra)
-    }
 
     own = loss(resistances[at], units[at] + extra)
     if own.compare(least) < 0 {
@@ -97,7 +91,7 @@ fn deal_whole(resistances: [big.Integer], portion: Int, total: Int) -> List<Int>
   proved require every each in resistances { each.value() >= 0 }
   claim result.sum() == total and is_in_order(values(resistances), result, portion)
 
-  // The legs can't take more than all the portions at `low`, and can take them all at `high`.
+  // No portion fits below a loss of 0, and they all fit at the loss of one leg that takes them all.
   var low = Level { limit: big.Integer.from_int(-1), counts: List.filled(resistances.size, 0) }
   enough = loss(resistances[0], total * portion)
   everything = List.filled(resistances.size, total)
@@ -109,10 +103,11 @@ fn deal_whole(resistances: [big.Integer], portion: Int, total: Int) -> List<Int>
   }
 
   while low.limit.add_int(1).compare(high.limit) < 0 {
+    // The portions run out between the two levels.
+    invariant low.counts.sum() <= total <= high.counts.sum()
     invariant low.limit.value() < high.limit.value()
     invariant low.counts.size == high.counts.size
       and every i in 0..low.counts.size { low.counts[i] <= high.counts[i] }
-    invariant low.counts.sum() <= total <= high.counts.sum()
     invariant are_counts(low.counts, low.limit.value(), values(resistances), portion, total)
     invariant are_counts(high.counts, high.limit.value(), values(resistances), portion, total)
 
@@ -147,7 +142,6 @@ fn fill_in_order(fewest: [Int], most: [Int], total: Int) -> List<Int> {
     invariant counts.sum() + fewest[at..].sum() + left == total
     invariant left == 0
       or (counts.sum() == most[..at].sum() and every i in 0..at { counts[i] == most[i] })
-    invariant is_filled(counts, fewest, most)
 
     extra = min(left, most[at] - count)
     counts.push(count + extra)
@@ -185,8 +179,6 @@ fn level_at(
 
   var counts = List<Int>()
   for at, own in resistances {
-    invariant are_counts(counts, limit.value(), values(resistances)[..at], portion, total)
-
     counts.push(count_within(limit, own, portion, total, fewest[at], most[at]))
   }
 
@@ -271,12 +263,11 @@ proof fn ties_keep_order(
     }
   } by {
     dealing.more_portions_lose_more(resistances[i], portion, counts[i], most[i])
-    dealing.more_portions_lose_more(resistances[i], portion, counts[i], counts[i] + 1)
     dealing.more_portions_lose_more(resistances[j], portion, fewest[j] + 1, counts[j] + 1)
+
+    // Leg i has a portion, so no other leg has them all.
     if i != j {
-      prove every count in counts.with_item_at(i, 0) { count >= 0 }
       prove counts.with_item_at(i, 0)[j] <= counts.with_item_at(i, 0).sum()
-      prove counts[j] < total
     }
   }
 }

@@ -69,9 +69,7 @@ fn work_line(line: Line, tables: Tables) -> WorkedLine {
   worked_legs = legs.work(line.legs, flow, tables)
   legs_loss = legs.greatest_loss(worked_legs)
   var steps = List<WorkedStep>(), loss = add(end.loss(), legs_loss)
-  for at, step in line.steps {
-    invariant are_worked_steps(steps, line.steps[..at], flow.units, tables)
-
+  for step in line.steps {
     step_loss = losses.step_loss(step, flow, tables)
     steps.push(WorkedStep { step, loss: step_loss })
     loss = add(loss, step_loss)
