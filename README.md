@@ -137,8 +137,8 @@ These are proved for any tables, and for every layout that gets an answer:
   it has outlets. Legs go into an appliance that has an inlet for each.
 - **Tables.** No diameter or name has two entries. Which spellings count as one name is only tested.
   There's a `share` if any appliance has several inlets.
-- **Joining.** Joining like steps keeps a line's or a leg's length of each size of hose, and a line's
-  climb and fall. Nothing is joined to an appliance, or across one.
+- **Joining.** Joining like steps keeps a line's or a leg's length of each size of hose, and a
+  line's climb and fall. Nothing is joined to an appliance, or across one.
 
 The refusal is proved too, for any layout whose flows and losses aren't too large to work out. It's
 refused as below zero just when one of the places above is below zero. The line, the place and the
