@@ -1,7 +1,14 @@
 # Notes
 
 ## Open questions about the spec
-None.
+The ticket on counts asks LAYOUT to write like lines once, however they were typed. In two cases that
+would break rule 7 below, so the rule is kept.
+- **Should like lines or legs that aren't next to each other share a count?** They don't. Writing
+  `A, B, A` as `2 of A, B` would swap L2 and L3. It would renumber legs too, and could change their
+  shares, since a tie goes to the first leg.
+- **Should LAYOUT use counts when it has more than 1,000 parts?** It doesn't, and is written out in
+  full, since with a count it would be refused when it's typed back in. Those are LAYOUT's own parts,
+  after joining.
 
 ## Rules that must always hold
 1. The flow in a hose is the sum of the nozzles beyond it. A line's legs count as one hose, so their
@@ -34,6 +41,12 @@ None.
   one size in a row are joined, as are climbs in a row and falls in a row. Nothing is reordered.
   Appliances are never joined, and nothing is joined across one, or from one leg to another.
 - A splitter may have spare outlets, and an appliance spare inlets. Splitters nest at most 100 deep.
+- A count stands for copies in its own place, so they get the labels that they'd have written out.
+- A count may have leading zeros, and any spaces before its `of`. In `up 2 of` and `50x3 of`, the
+  number is the height or the diameter, and `of` is a name.
+- `1 of` is a count too, so it limits the whole layout to 1,000 parts, wherever it is.
+- Parts are added up as each line or leg ends. The caret for too many is at the start of the line or
+  leg where that's first found. A count that's over 1,000 by itself is refused as soon as it's read.
 - The pump has as many outlets as its lines and their legs need.
 - A leg whose share is 0 is still laid, listed and shown. If some legs have no friction at all, the
   first of those takes the whole flow.
