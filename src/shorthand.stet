@@ -1,13 +1,15 @@
 // Reads and writes the one-line shorthand for a layout.
 //
-//     lines = line { "," line }
+//     lines = [ count ] line { "," [ count ] line }
 //     line  = [ legs APPLIANCE ] { step } ( NOZZLE | SPLITTER "(" lines ")" )
-//     legs  = "[" leg "," leg { "," leg } "]"
+//     legs  = "[" [ count ] leg { "," [ count ] leg } "]"
 //     leg   = hose { hose }
 //     step  = hose | ( "up" | "+" | "down" | "-" ) HEIGHT | APPLIANCE
 //     hose  = LENGTH "x" DIAMETER
+//     count = DIGITS " " "of"
 import scan { ParseError, Scanner }
 import ./amounts { Positive, show }
+import ./counts { Count, max_parts }
 import ./layout {
   End, Hose, Leg, Line, Lines, Step, add_hose, add_step, is_buildable, is_buildable_end, is_stocked,
   is_stocked_leg,
@@ -59,9 +61,49 @@ fn parse_lines(edit input: Scanner, tables: Tables, depth: Int) -> Lines {
     every line in result { is_buildable(line, tables) }
   }
 
-  var lines: Lines = [parse_line(edit input, tables, depth)]
-  while eat(edit input, ",") { lines.push(parse_line(edit input, tables, depth)) }
-  lines
+  parse_list(edit input, (edit rest) => parse_line(edit rest, tables, depth))
+}
+
+// Reads lines or legs, with commas between them, and makes the copies that their counts stand for.
+inline fn parse_list<T: Copy, E>(
+  edit input: Scanner,
+  parse_item: fn(edit Scanner) -> T fails E,
+) -> List<T> {
+  var items = List<T>()
+  loop {
+    count = parse_count(edit input)
+    item = parse_item(edit input)
+    for _ in 1..(count else 1) { items.push(item) }
+    items.push(item)  // This moves it, so nothing is copied where there's no count.
+    if not eat(edit input, ",") { return items }
+  }
+}
+
+// Returns none, and consumes only spaces, if what comes next isn't a number and "of".
+fn parse_count(edit input: Scanner) -> Count? {
+  start = next_offset(edit input)
+  digits = try eat_count(edit input)
+  if digits.has('.') or digits.bytes.all(digit => digit == '0') {
+    fail input.error_at(start, "a count must be a whole number from 1, in digits alone")
+  }
+
+  if digits.parse_digits(10) is some(number) and Count.of(number) is some(count) { return count }
+  fail too_many_parts(input, start)
+}
+
+// Consumes a number, a space and "of", if they come next, and returns the number as it's written.
+fn eat_count(edit input: Scanner) -> Text? {
+  var ahead = input
+  digits = ahead.eat_while(amounts.number_chars)
+  has_space = ahead.peek() is some(char) and char.is_space()
+  if digits.is_empty() or not has_space or not eat_keyword(edit ahead, "of") { return none }
+  input = ahead
+  digits
+}
+
+fn too_many_parts(input: Scanner, start: Size) -> ParseError {
+  limit = max_parts.with_commas()
+  input.error_at(start, "too many parts: a layout with a count may stand for at most {limit}")
 }
 
 fn parse_line(edit input: Scanner, tables: Tables, depth: Int) -> Line {
@@ -87,8 +129,7 @@ fn parse_legs(edit input: Scanner, tables: Tables) -> List<Leg> {
   start = next_offset(edit input)
   if not eat(edit input, "[") { return [] }
 
-  var legs: List<Leg> = [parse_leg(edit input, tables)]
-  while eat(edit input, ",") { legs.push(parse_leg(edit input, tables)) }
+  legs = parse_list(edit input, (edit rest) => parse_leg(edit rest, tables))
   if not eat(edit input, "]") {
     fail input.error("expected a hose, ',' or ']': a leg has only hoses")
   }
@@ -160,6 +201,10 @@ fn parse_hose(edit input: Scanner, tables: Tables) -> Hose {
   claim if succeeds { tables.hoses.has(result.size) }
 
   start = input.offset()
+  if eat_count(edit input) is not none {
+    fail input.error_at(start, "a count can only be at the start of a line or a leg, and only once")
+  }
+
   length = parse_number(edit input, "the length")
   if not (eat(edit input, "x") or eat(edit input, "X") or eat(edit input, "×")) {
     fail input.error("expected 'x' and a diameter after the length")

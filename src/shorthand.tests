@@ -148,6 +148,67 @@ test "each leg takes an inlet, and an outlet of its splitter" {
   expect refusal("wye({twin}), manifold({twin}, {twin}), wye(wye({twin}), fog150)") == "accepted"
 }
 
+test "a count stands for copies of its line or leg, with all that's beyond it" {
+  expect us("fog125, 2 of 50x3 +5 fog150, 1 of fog250")
+    == us("fog125, 50x3 +5 fog150, 50x3 +5 fog150, fog250")
+  expect us("[2 of 50x3 50x3 50x1.5] siamese fog150")
+    == us("[100x3 50x1.5, 100x3 50x1.5] siamese fog150")
+
+  twin = "[50x3, 50x3] siamese wye(fog150, fog150)"
+  expect us("2 of [2 of 50x3] siamese wye(2 of fog150)") == us("{twin}, {twin}")
+}
+
+test "there are several ways to write a count" {
+  count = each("2 of ", " 2 OF ", "2\tOf", "2 \u{a0}oF ", "{"0".repeat(30)}2 of ")
+  expect us("{count}+5 fog150") == us("+5 fog150, +5 fog150")
+}
+
+test "a count is a whole number from 1, then a space and a word of its own" {
+  count = each("0", "000", "1.5", "2.0", "2.", ".5", ".")
+  not_whole = "a count must be a whole number from 1, in digits alone"
+  expect refusal("fog250, {count} of fog150") == "9: {not_whole}"
+  expect refusal("[{count} of 50x3] siamese fog150") == "2: {not_whole}"
+
+  no_diameter = "expected 'x' and a diameter after the length"
+  expect refusal("2of fog150") == "2: {no_diameter}"
+  expect refusal("2 of50x3 fog150") == "3: {no_diameter}"
+  expect refusal("1,000 of fog150") == "2: {no_diameter}"
+  expect refusal("+2 of fog150").starts_with("4: the tables have no 'of'")
+  expect refusal("of fog150").starts_with("1: the tables have no 'of'")
+  expect refusal("2 of").starts_with("5: expected a hose")
+}
+
+test "a count is a mistake anywhere but at the start of a line or a leg" {
+  misplaced = "a count can only be at the start of a line or a leg, and only once"
+  expect refusal("{each("50x3", "up 5", "2 of")} 2 of fog150") == "6: {misplaced}"
+  expect refusal("[{each("50x3", "1 of")} 2 of 50x3] siamese fog150") == "7: {misplaced}"
+  expect refusal("[2 of 50x3] 2 of siamese fog150")
+    == "13: expected an appliance's name after the legs"
+  expect refusal("wye 2 of (fog150)") == "5: expected '(' and the lines that leave wye"
+  expect refusal("fog150 2 of") == "8: expected ',' or the end of the layout"
+}
+
+test "each copy takes its own outlet and inlet" {
+  expect refusal("wye(3 of fog150)") == "1: wye has 2 outlets, but 3 lines"
+  expect refusal("thief(2 of [2 of 50x3] siamese fog150)")
+    == "1: thief has 3 outlets, but its lines and legs need 4"
+  expect refusal("[3 of 50x3] siamese fog150") == "13: siamese has too few inlets: 2 for 3 legs"
+  expect refusal("[1 of 50x3] siamese fog150") == "1: expected two or more legs in the brackets"
+}
+
+test "'of' can be a name in the tables" {
+  (entry, line) = each(
+    ("nozzle of flow 1 pressure 1", "of"),
+    ("splitter of outlets 2 loss 0", "of(fog150)"),
+    ("appliance of inlets 2 loss 0", "of fog150"),
+  )
+  tables = tables_file.parse("{samples.us_file.utf8_lossy()}{entry}")
+  expect parse("2 of {line}", tables) == parse("{line}, {line}", tables)
+
+  no_count = "{line}, up 2 {line}, 50x3 {line}"
+  expect normalized(parse(no_count, tables)) == no_count
+}
+
 fn nested(depth: Size) -> Text { "{"wye(".repeat(depth)}fog150{")".repeat(depth)}" }
 
 test "runaway nesting is refused" {
@@ -159,6 +220,7 @@ test "a damaged line is read or refused, with no panic" (position: u8, junk: Tex
   line = each(
     "200x2.5 wye(150x1.75 up 20 fog150, -5 50x1.5 tip7/8)",
     "[50x3 50x3, 100x4] siamese wye([50x3, 50x1.5] standpipe +5 fog150)",
+    "2 of [2 of 50x3] siamese thief(2 of +5 fog150, 1 of tip7/8)",
   )
   index = Int(position) % line.size
   _ = refusal("{line[..index]}{junk}{line[index + 1..]}")
