@@ -5,3 +5,14 @@ pub const max_parts = 1000
 
 // Every copy has a part, so no count can be higher than that.
 pub type Count = Int where 1 <= it <= max_parts
+
+// The parts that some shorthand stands for, before any joining, and whether it has a count.
+pub data Tally { parts: Size = 0, has_count: Bool = false }
+
+// Adds a line or a leg, given the tally for one copy and any count before it.
+pub fn Tally.add(edit self, one: Tally, count: Count?) {
+  @parts += one.parts * (count else 1)
+  @has_count = @has_count or one.has_count or count is not none
+}
+
+pub fn Tally.is_over_limit(self) -> Bool { @has_count and @parts > max_parts }

@@ -9,7 +9,7 @@
 //     count = DIGITS " " "of"
 import scan { ParseError, Scanner }
 import ./amounts { Positive, show }
-import ./counts { Count, max_parts }
+import ./counts { Count, Tally, max_parts }
 import ./layout {
   End, Hose, Leg, Line, Lines, Step, add_hose, add_step, is_buildable, is_buildable_end, is_stocked,
   is_stocked_leg,
@@ -24,8 +24,8 @@ pub fn parse(text: Str, tables: Tables) -> Lines {
     every line in result { is_buildable(line, tables) }
   }
 
-  var input = scan.new(text)
-  lines = parse_lines(edit input, tables, 0)
+  var input = scan.new(text), tally = Tally {}
+  lines = parse_lines(edit input, edit tally, tables, 0)
   if peek(edit input) is not none { fail input.error("expected ',' or the end of the layout") }
   lines
 }
@@ -56,23 +56,35 @@ fn normalized_line(line: Line) -> Text {
 
 fn normalized_hose(hose: Hose) -> Text { "{show(hose.length)}x{show(hose.size.diameter)}" }
 
-fn parse_lines(edit input: Scanner, tables: Tables, depth: Int) -> Lines {
+fn parse_lines(edit input: Scanner, edit tally: Tally, tables: Tables, depth: Int) -> Lines {
   claim if succeeds {
     every line in result { is_buildable(line, tables) }
   }
 
-  parse_list(edit input, (edit rest) => parse_line(edit rest, tables, depth))
+  parse_list(
+    edit input,
+    edit tally,
+    (edit rest, edit one) => parse_line(edit rest, edit one, tables, depth),
+  )
 }
 
 // Reads lines or legs, with commas between them, and makes the copies that their counts stand for.
 inline fn parse_list<T: Copy, E>(
   edit input: Scanner,
-  parse_item: fn(edit Scanner) -> T fails E,
+  edit tally: Tally,
+  parse_item: fn(edit Scanner, edit Tally) -> T fails E,
 ) -> List<T> {
   var items = List<T>()
   loop {
+    start = next_offset(edit input)
     count = parse_count(edit input)
-    item = parse_item(edit input)
+    var one = Tally {}
+    item = parse_item(edit input, edit one)
+
+    // Nested counts multiply, so the limit is checked before any copy is made.
+    tally.add(one, count)
+    if tally.is_over_limit() { fail too_many_parts(input, start) }
+
     for _ in 1..(count else 1) { items.push(item) }
     items.push(item)  // This moves it, so nothing is copied where there's no count.
     if not eat(edit input, ",") { return items }
@@ -106,22 +118,27 @@ fn too_many_parts(input: Scanner, start: Size) -> ParseError {
   input.error_at(start, "too many parts: a layout with a count may stand for at most {limit}")
 }
 
-fn parse_line(edit input: Scanner, tables: Tables, depth: Int) -> Line {
+fn parse_line(edit input: Scanner, edit tally: Tally, tables: Tables, depth: Int) -> Line {
   claim if succeeds { is_buildable(result, tables) }
 
-  legs = parse_legs(edit input, tables)
+  legs = parse_legs(edit input, edit tally, tables)
   var steps = List<Step>()
   if not legs.is_empty() {
     steps.push(:appliance(parse_joining_appliance(edit input, tables, legs.size)))
+    tally.parts += 1
   }
 
-  while parse_step(edit input, tables) is some(step) { add_step(edit steps, step) }
+  while parse_step(edit input, tables) is some(step) {
+    add_step(edit steps, step)
+    tally.parts += 1
+  }
+
   if peek(edit input) == '[' { fail input.error("legs can only be at the start of a line") }
-  Line { legs, steps, end: parse_end(edit input, tables, depth) }
+  Line { legs, steps, end: parse_end(edit input, edit tally, tables, depth) }
 }
 
 // Returns no legs, and consumes only spaces, if what comes next isn't a bracket.
-fn parse_legs(edit input: Scanner, tables: Tables) -> List<Leg> {
+fn parse_legs(edit input: Scanner, edit tally: Tally, tables: Tables) -> List<Leg> {
   claim if succeeds {
     result.size != 1 and every leg in result { is_stocked_leg(leg, tables) }
   }
@@ -129,7 +146,11 @@ fn parse_legs(edit input: Scanner, tables: Tables) -> List<Leg> {
   start = next_offset(edit input)
   if not eat(edit input, "[") { return [] }
 
-  legs = parse_list(edit input, (edit rest) => parse_leg(edit rest, tables))
+  legs = parse_list(
+    edit input,
+    edit tally,
+    (edit rest, edit one) => parse_leg(edit rest, edit one, tables),
+  )
   if not eat(edit input, "]") {
     fail input.error("expected a hose, ',' or ']': a leg has only hoses")
   }
@@ -141,12 +162,17 @@ fn parse_legs(edit input: Scanner, tables: Tables) -> List<Leg> {
   legs
 }
 
-fn parse_leg(edit input: Scanner, tables: Tables) -> Leg {
+fn parse_leg(edit input: Scanner, edit tally: Tally, tables: Tables) -> Leg {
   claim if succeeds { is_stocked_leg(result, tables) }
 
   if not is_at_hose(edit input) { fail input.error("expected a hose: a leg has only hoses") }
   var leg: Leg = [parse_hose(edit input, tables)]
-  while is_at_hose(edit input) { add_hose(edit leg, parse_hose(edit input, tables)) }
+  tally.parts += 1
+  while is_at_hose(edit input) {
+    add_hose(edit leg, parse_hose(edit input, tables))
+    tally.parts += 1
+  }
+
   leg
 }
 
@@ -227,7 +253,7 @@ fn parse_hose(edit input: Scanner, tables: Tables) -> Hose {
   }
 }
 
-fn parse_end(edit input: Scanner, tables: Tables, depth: Int) -> End {
+fn parse_end(edit input: Scanner, edit tally: Tally, tables: Tables, depth: Int) -> End {
   claim if succeeds { is_buildable_end(result, tables) }
 
   start = next_offset(edit input)
@@ -237,6 +263,7 @@ fn parse_end(edit input: Scanner, tables: Tables, depth: Int) -> End {
     fail input.error("expected a hose, a height change{appliance}, a splitter or a nozzle")
   }
 
+  tally.parts += 1
   key = name_key(name)
   if tables.nozzles.first_where(each => name_key(each.name) == key) is some(nozzle) {
     return :nozzle(nozzle)
@@ -257,7 +284,7 @@ fn parse_end(edit input: Scanner, tables: Tables, depth: Int) -> End {
     fail input.error("expected '(' and the lines that leave {name}")
   }
 
-  lines = parse_lines(edit input, tables, depth + 1)
+  lines = parse_lines(edit input, edit tally, tables, depth + 1)
   if not eat(edit input, ")") { fail input.error("expected ',' or ')'") }
   taken = lines.sum(line => line.outlets())
   if taken > splitter.outlets {

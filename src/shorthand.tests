@@ -209,6 +209,43 @@ test "'of' can be a name in the tables" {
   expect normalized(parse(no_count, tables)) == no_count
 }
 
+const too_many = "too many parts: a layout with a count may stand for at most 1,000"
+
+test "a layout with a count may stand for just 1,000 parts, counted before joining" {
+  (lines, parts) = each(
+    ("1 of fog150", 1),
+    ("999 of fog150", 999),
+    ("100 of 50x3 50x3 +1 +1 -1 -1 siamese fog150", 800),
+    ("100 of [2 of 50x3 50x3] siamese fog150", 600),
+    ("[1 of 50x3, 50x1.5] siamese fog150", 4),
+    ("wye(wye(2 of fog150))", 4),
+    ("50 of thief(3 of 50x3 wye(2 of fog150))", 650),
+  )
+
+  // The other parts count whether they're written before the count or after it.
+  (before, after) = each(("{lines}, ", ""), ("", ", {lines}"))
+  filler = "{"+1 ".repeat(999 - parts)}fog125"
+  expect refusal("{before}{filler}{after}") == "accepted"
+  expect refusal("{before}+1 {filler}{after}").ends_with(": {too_many}")
+}
+
+test "a layout with no count may have more parts" {
+  expect us("{"fog150, ".repeat(1000)}fog150").size == 1001
+  expect parse("{"up 2 of, ".repeat(1000)}of", with_nozzle("of")).size == 1001
+}
+
+test "too many parts are pointed out where that's first found, however high the counts" {
+  expect refusal("1000 of fog150") == "accepted"
+  expect refusal("1000 of fog150, fog125") == "17: {too_many}"
+  expect refusal("[501 of 50x3 50x3] siamese fog150") == "2: {too_many}"
+
+  count = each("1001", "9223372036854775807", "18446744073709551617", "9".repeat(100))
+  expect refusal("wye({count} of fog150)") == "5: {too_many}"
+
+  // This stands for 2^100 nozzles. The ninth count from the end is the first with too many.
+  expect refusal("{"wye(2 of ".repeat(100)}fog150{")".repeat(100)}") == "824: {too_many}"
+}
+
 fn nested(depth: Size) -> Text { "{"wye(".repeat(depth)}fog150{")".repeat(depth)}" }
 
 test "runaway nesting is refused" {
