@@ -114,6 +114,12 @@ pub fn add_hose(edit leg: Leg, hose: Hose) {
 // How many of its splitter's outlets the line takes.
 pub fn Line.outlets(self) -> Int { max(@legs.size, 1) }
 
+// How many hoses, height changes, appliances, splitters and nozzles are in the line and beyond it.
+pub fn Line.parts(self) -> Int {
+  beyond = if @end is :splitter(_, lines) { lines.sum(line => line.parts()) } else { 0 }
+  @legs.sum(leg => leg.size) + @steps.size + 1 + beyond
+}
+
 // Whether the line, and all that's beyond it, uses only equipment that's in the tables, and has an
 // outlet for each line or leg that leaves a splitter, and an inlet for each leg.
 pub spec fn is_buildable(line: Line, tables: Tables) -> Bool {

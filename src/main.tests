@@ -233,7 +233,7 @@ test "a line with legs is throttled as one" with scenarios {
     expect run_command("-t triamese '{layout}'") == CommandResult {
       stdout: """
         LAYOUT
-          [300x2.5, 300x2.5] siamese 100x4 ladderpipe up 65 tip1-1/2, [200x2.5, 200x2.5, 200x2.5] triamese fog250
+          [2 of 300x2.5] siamese 100x4 ladderpipe up 65 tip1-1/2, [3 of 200x2.5] triamese fog250
 
         EQUIPMENT
           24 x  2.5 in hose (50 ft section)

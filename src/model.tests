@@ -6,7 +6,8 @@ import ./academies { Academy, Lay, Lesson, NozzleRow, Part, number }
 pub fn page(lesson: Lesson) -> List<Text> {
   academy = lesson.academy
   runs = runs_from(lesson.lays, "L", "pump", [], academy)
-  var lines: List<Text> = ["LAYOUT", normalized(lesson.lays), "EQUIPMENT"]
+  has_counts = runs.sum(run => own_parts(run.lay)) <= 1000
+  var lines: List<Text> = ["LAYOUT", normalized(lesson.lays, has_counts), "EQUIPMENT"]
   lines += equipment_rows(runs, academy)
   lines.push("STEP 1. Add up the nozzles beyond each line")
   lines += flow_rows(runs, lesson)
@@ -149,18 +150,36 @@ fn shared_excess(label: Str, runs: [Run]) -> Int {
   pump_pressure(runs) - pump_pressure(runs.filter(run => "{run.label}.".starts_with("{label}.")))
 }
 
-fn normalized(lays: [Lay]) -> Text {
+// The parts of just this line, after joining.
+fn own_parts(lay: Lay) -> Int {
+  (lay.legs.flat_map(leg => joined(leg)) + joined(lay.parts)).size + 1
+}
+
+fn normalized(lays: [Lay], has_counts: Bool) -> Text {
   var lines = List<Text>()
   for lay in lays {
-    legs = lay.legs.map(leg => "{normalized_parts(leg).trim()}").join(", ")
+    legs = listed(lay.legs.map(leg => "{normalized_parts(leg).trim()}"), has_counts)
     line = (if legs == "" { "" } else { "[{legs}] " }) + normalized_parts(lay.parts)
     lines.push(match lay.end {
       :nozzle(row) => "{line}{row.name}"
-      :splitter(row, beyond) => "{line}{row.name}({normalized(beyond)})"
+      :splitter(row, beyond) => "{line}{row.name}({normalized(beyond, has_counts)})"
     })
   }
 
-  lines.join(", ")
+  listed(lines, has_counts)
+}
+
+// With counts, only the last of several like lines or legs in a row is written.
+fn listed(texts: [Text], has_counts: Bool) -> Text {
+  var written = List<Text>(), count = 0
+  for at, text in texts {
+    count += 1
+    if has_counts and at + 1 < texts.size and texts[at + 1] == text { continue }
+    written.push(if count > 1 { "{count} of {text}" } else { text })
+    count = 0
+  }
+
+  written.join(", ")
 }
 
 fn normalized_parts(parts: [Part]) -> Text {
