@@ -171,6 +171,11 @@ test "an appliance is a step in its line" with scenarios {
 // The US tables, with one change.
 fn us_with(before: Str, after: Str) -> Text { samples.us_file.utf8_lossy().replace(before, after) }
 
+fn us_with_triamese() -> Text {
+  triamese = "appliance triamese inlets 3 loss 10 above 350\nappliance standpipe"
+  us_with("appliance standpipe", triamese)
+}
+
 test "twin lines feed a standpipe" with scenarios {
   with_tool(() => {
     layout = "[150x3,100x2.5 50X2.5]STANDPIPE +100 wye(150x1.75 fog150, 100x1.75 tip7/8)"
@@ -226,8 +231,7 @@ test "twin lines feed a standpipe" with scenarios {
 
 test "a line with legs is throttled as one" with scenarios {
   with_tool(() => {
-    triamese = "appliance triamese inlets 3 loss 10 above 350\nappliance standpipe"
-    write_file("triamese", us_with("appliance standpipe", triamese))
+    write_file("triamese", us_with_triamese())
     layout = "[300x2.5, 300x2.5] siamese 100x4 ladderpipe up 65 tip1-1/2,"
       + " [200x2.5, 200x2.5, 200x2.5] triamese fog250"
     expect run_command("-t triamese '{layout}'") == CommandResult {
@@ -366,6 +370,220 @@ test "legs need their inlets, their outlets and a share, and can't be below zero
     write_file("own", us_with("share 0.1", ""))
     expect run_command("-t own '200x2.5 fog250'")
       == CommandResult { exit_code: 2, stderr: "hoselay: own: a line is missing: share FLOW\n" }
+  })
+}
+
+test "each copy that a count stands for has its own equipment and rows" with scenarios {
+  with_tool(() => {
+    layout = "[2 of 300x2.5] siamese wye(2 of 150x1.75 fog150)"
+    expect run_command("-t us '{layout}'") == CommandResult {
+      stdout: """
+        LAYOUT
+          [2 of 300x2.5] siamese wye(2 of 150x1.75 fog150)
+
+        EQUIPMENT
+           6 x  1.75 in hose (50 ft section)
+          12 x  2.5 in hose (50 ft section)
+           1 x  wye splitter (2 outlets)
+           1 x  siamese appliance (2 inlets)
+           2 x  fog150 nozzle (150 gpm at 100 psi)
+
+        STEP 1. Add up the nozzles beyond each line
+          L1    pump to wye      150 + 150 = 300 gpm
+                legs to siamese  150 + 150 = 300 gpm
+          L1.1  wye to fog150    150 gpm
+          L1.2  wye to fog150    150 gpm
+
+        STEP 2. Find the pressure lost in each line
+          Friction loss = coefficient x (length / 100 ft) x (flow / 100 gpm)^2
+          Friction and height are rounded to the nearest 0.1 psi.
+          Legs share their line's flow, in portions of 0.1 gpm, to even out their losses.
+
+          L1    leg 1: 300 ft of 2.5 in hose  2 x (300/100) x (150/100)^2 = 13.5
+                leg 2: 300 ft of 2.5 in hose  2 x (300/100) x (150/100)^2 = 13.5
+                legs                          greatest of 13.5, 13.5              13.5 psi
+                siamese                       300 isn't over 350 gpm               0.0 psi
+                wye                           300 isn't over 350 gpm               0.0 psi
+                total                                                             13.5 psi
+          L1.1  150 ft of 1.75 in hose        15.5 x (150/100) x (150/100)^2      52.3 psi
+          L1.2  150 ft of 1.75 in hose        15.5 x (150/100) x (150/100)^2      52.3 psi
+
+        STEP 3. Add up each branch, from the pump to its nozzle
+          Branch  Nozzle  Nozzle + line losses     Demand   Excess
+          L1.1    fog150  100.0 + 13.5 + 52.3   165.8 psi  0.0 psi
+          L1.2    fog150  100.0 + 13.5 + 52.3   165.8 psi  0.0 psi
+
+        ANSWER
+          Pump pressure: 165.8 psi at 300 gpm
+          Branch L1.1 (fog150) sets the pressure.
+          Branch L1.2 (fog150) sets the pressure.
+          Nothing needs throttling.
+
+        """,
+    }
+  })
+}
+
+test "LAYOUT has a count even if none was typed" with scenarios {
+  with_tool(() => {
+    layout = "200x3 thief(100x1.75 50x1.75 FOG150, 150X1.75 fog150, 200x2.5 fog250)"
+    expect run_command("-t us '{layout}'") == CommandResult {
+      stdout: """
+        LAYOUT
+          200x3 thief(2 of 150x1.75 fog150, 200x2.5 fog250)
+
+        EQUIPMENT
+          6 x  1.75 in hose (50 ft section)
+          4 x  2.5 in hose (50 ft section)
+          4 x  3 in hose (50 ft section)
+          1 x  thief splitter (3 outlets)
+          2 x  fog150 nozzle (150 gpm at 100 psi)
+          1 x  fog250 nozzle (250 gpm at 100 psi)
+
+        STEP 1. Add up the nozzles beyond each line
+          L1    pump to thief    150 + 150 + 250 = 550 gpm
+          L1.1  thief to fog150  150 gpm
+          L1.2  thief to fog150  150 gpm
+          L1.3  thief to fog250  250 gpm
+
+        STEP 2. Find the pressure lost in each line
+          Friction loss = coefficient x (length / 100 ft) x (flow / 100 gpm)^2
+          Friction and height are rounded to the nearest 0.1 psi.
+
+          L1    200 ft of 3 in hose     0.8 x (200/100) x (550/100)^2   48.4 psi
+                thief                   550 is over 350 gpm             10.0 psi
+                total                                                   58.4 psi
+          L1.1  150 ft of 1.75 in hose  15.5 x (150/100) x (150/100)^2  52.3 psi
+          L1.2  150 ft of 1.75 in hose  15.5 x (150/100) x (150/100)^2  52.3 psi
+          L1.3  200 ft of 2.5 in hose   2 x (200/100) x (250/100)^2     25.0 psi
+
+        STEP 3. Add up each branch, from the pump to its nozzle
+          Branch  Nozzle  Nozzle + line losses     Demand    Excess
+          L1.1    fog150  100.0 + 58.4 + 52.3   210.7 psi   0.0 psi
+          L1.2    fog150  100.0 + 58.4 + 52.3   210.7 psi   0.0 psi
+          L1.3    fog250  100.0 + 58.4 + 25.0   183.4 psi  27.3 psi
+
+        ANSWER
+          Pump pressure: 210.7 psi at 550 gpm
+          Branch L1.1 (fog150) sets the pressure.
+          Branch L1.2 (fog150) sets the pressure.
+          Throttle L1.3 at the thief by 27.3 psi, down to 125.0 psi.
+
+        """,
+    }
+  })
+}
+
+test "a line with a count may have counts of its own" with scenarios {
+  with_tool(() => {
+    write_file("triamese", us_with_triamese())
+    layout = "2 OF 200x3 wye(1 of 100x1.75 +20 fog125, 100x1.75 up 20 fog125),"
+      + " 1 of [2 of 300x2.5, 300x3] triamese tip1-1/2"
+    expect run_command("-t triamese '{layout}'") == CommandResult {
+      stdout: """
+        LAYOUT
+          2 of 200x3 wye(2 of 100x1.75 up 20 fog125), [2 of 300x2.5, 300x3] triamese tip1-1/2
+
+        EQUIPMENT
+           8 x  1.75 in hose (50 ft section)
+          12 x  2.5 in hose (50 ft section)
+          14 x  3 in hose (50 ft section)
+           2 x  wye splitter (2 outlets)
+           1 x  triamese appliance (3 inlets)
+           4 x  fog125 nozzle (125 gpm at 100 psi)
+           1 x  tip1-1/2 nozzle (600 gpm at 80 psi)
+
+        STEP 1. Add up the nozzles beyond each line
+          L1    pump to wye       125 + 125 = 250 gpm
+          L1.1  wye to fog125     125 gpm
+          L1.2  wye to fog125     125 gpm
+          L2    pump to wye       125 + 125 = 250 gpm
+          L2.1  wye to fog125     125 gpm
+          L2.2  wye to fog125     125 gpm
+          L3    pump to tip1-1/2  600 gpm
+                legs to triamese  167.6 + 167.5 + 264.9 = 600 gpm
+          Pump  all lines         250 + 250 + 600 = 1100 gpm
+
+        STEP 2. Find the pressure lost in each line
+          Friction loss = coefficient x (length / 100 ft) x (flow / 100 gpm)^2
+          Friction and height are rounded to the nearest 0.1 psi.
+          Legs share their line's flow, in portions of 0.1 gpm, to even out their losses.
+
+          L1    200 ft of 3 in hose           0.8 x (200/100) x (250/100)^2           10.0 psi
+                wye                           250 isn't over 350 gpm                   0.0 psi
+                total                                                                 10.0 psi
+          L1.1  100 ft of 1.75 in hose        15.5 x (100/100) x (125/100)^2          24.2 psi
+                up 20 ft                      0.5 x 20                                10.0 psi
+                total                                                                 34.2 psi
+          L1.2  100 ft of 1.75 in hose        15.5 x (100/100) x (125/100)^2          24.2 psi
+                up 20 ft                      0.5 x 20                                10.0 psi
+                total                                                                 34.2 psi
+          L2    200 ft of 3 in hose           0.8 x (200/100) x (250/100)^2           10.0 psi
+                wye                           250 isn't over 350 gpm                   0.0 psi
+                total                                                                 10.0 psi
+          L2.1  100 ft of 1.75 in hose        15.5 x (100/100) x (125/100)^2          24.2 psi
+                up 20 ft                      0.5 x 20                                10.0 psi
+                total                                                                 34.2 psi
+          L2.2  100 ft of 1.75 in hose        15.5 x (100/100) x (125/100)^2          24.2 psi
+                up 20 ft                      0.5 x 20                                10.0 psi
+                total                                                                 34.2 psi
+          L3    leg 1: 300 ft of 2.5 in hose  2 x (300/100) x (167.6/100)^2 = 16.9
+                leg 2: 300 ft of 2.5 in hose  2 x (300/100) x (167.5/100)^2 = 16.8
+                leg 3: 300 ft of 3 in hose    0.8 x (300/100) x (264.9/100)^2 = 16.8
+                legs                          greatest of 16.9, 16.8, 16.8            16.9 psi
+                triamese                      600 is over 350 gpm                     10.0 psi
+                total                                                                 26.9 psi
+
+        STEP 3. Add up each branch, from the pump to its nozzle
+          Branch  Nozzle    Nozzle + line losses     Demand    Excess
+          L1.1    fog125    100.0 + 10.0 + 34.2   144.2 psi   0.0 psi
+          L1.2    fog125    100.0 + 10.0 + 34.2   144.2 psi   0.0 psi
+          L2.1    fog125    100.0 + 10.0 + 34.2   144.2 psi   0.0 psi
+          L2.2    fog125    100.0 + 10.0 + 34.2   144.2 psi   0.0 psi
+          L3      tip1-1/2  80.0 + 26.9           106.9 psi  37.3 psi
+
+        ANSWER
+          Pump pressure: 144.2 psi at 1100 gpm
+          Branch L1.1 (fog125) sets the pressure.
+          Branch L1.2 (fog125) sets the pressure.
+          Branch L2.1 (fog125) sets the pressure.
+          Branch L2.2 (fog125) sets the pressure.
+          Throttle each leg of L3 at the pump by 37.3 psi, down to 106.9 psi.
+
+        """,
+    }
+  })
+}
+
+test "a mistake with a count is pointed out" with scenarios {
+  (layout, indent, message) = each(
+    ("200x3 wye(3 of 150x1.75 fog150)", 6, "wye has 2 outlets, but 3 lines"),
+    (
+      "200x2.5 fog250, 0 of 150x1.75 fog150",
+      16,
+      "a count must be a whole number from 1, in digits alone",
+    ),
+    (
+      "200x2.5 2 of 150x1.75 fog150",
+      8,
+      "a count can only be at the start of a line or a leg, and only once",
+    ),
+    (
+      "201 of 200x3 wye(150x1.75 fog150, fog150)",
+      0,
+      "too many parts: a layout with a count may stand for at most 1,000",
+    ),
+  )
+  stderr = "hoselay: {message}\n  {layout}\n  {" ".repeat(indent)}^\n"
+  with_tool(() => {
+    expect run_command("-t us '{layout}'") == CommandResult { exit_code: 1, stderr }
+  })
+}
+
+test "a refusal numbers the lines as if the copies were written out" with scenarios {
+  with_tool(() => {
+    expect run_command("-t us '2 of 200x2.5 fog250, 2 of 300x2.5 down 200 tip1-1/8'")
+      == below_zero("L3", "at its start", "-7.9 psi")
   })
 }
 
