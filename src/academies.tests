@@ -41,7 +41,30 @@ pub fn lessons(seed: u64) -> List<Lesson> {
     drawn.push(Lesson { lays: draw_lays(edit rng, academy, 3, 3), academy })
   }
 
+  // Lines are seldom alike by chance.
+  for index in 0..16 by 2 {
+    drawn.push(Lesson { ..drawn[index], lays: with_repeats(edit rng, drawn[index].lays) })
+  }
+
   drawn
+}
+
+// Replaces some lines and legs with copies of earlier ones, which needn't be next to them.
+fn with_repeats(edit rng: random.Rng, take lays: List<Lay>) -> List<Lay> {
+  for edit lay in lays {
+    for at in 1..lay.legs.size { lay.legs[at] = lay.legs[rng.below(at + 1)] }
+    if lay.end is :splitter(row, beyond) {
+      lay.end = :splitter(row, with_repeats(edit rng, beyond))
+    }
+  }
+
+  for at in 1..lays.size {
+    // A line with more legs might need more outlets than there are.
+    earlier = lays[rng.below(at + 1)]
+    if earlier.legs.size <= lays[at].legs.size { lays[at] = earlier }
+  }
+
+  lays
 }
 
 fn pick<T: Copy>(edit rng: random.Rng, choices: [T]) -> T {
@@ -193,18 +216,26 @@ pub fn Lesson.tables_text(self) -> Text {
 }
 
 // The layout, spelled as the normalized line wouldn't spell it.
-pub fn Lesson.layout_text(self) -> Text { written(@lays) }
+pub fn Lesson.layout_text(self) -> Text { written(@lays, has_counts: false) }
 
-fn written(lays: [Lay]) -> Text {
-  lays
-    .map(lay => {
-      legs = if lay.legs.is_empty() { "" } else { "[{lay.legs.map(written_parts).join(",")}]" }
-      legs + written_parts(lay.parts) + match lay.end {
-        :nozzle(row) => row.name.upper_ascii()
-        :splitter(row, beyond) => "{row.name.lower_ascii()} ({written(beyond)})"
-      }
-    })
-    .join(",")
+// The same, with a count on every line and leg.
+pub fn Lesson.counted_text(self) -> Text { written(@lays, has_counts: true) }
+
+fn written(lays: [Lay], has_counts: Bool) -> Text {
+  lines = lays.map(lay => {
+    legs = written_list(lay.legs.map(written_parts), has_counts)
+    (if legs.is_empty() { "" } else { "[{legs}]" }) + written_parts(lay.parts) + match lay.end {
+      :nozzle(row) => row.name.upper_ascii()
+      :splitter(row, beyond) => "{row.name.lower_ascii()} ({written(beyond, has_counts)})"
+    }
+  })
+
+  written_list(lines, has_counts)
+}
+
+fn written_list(items: [Text], has_counts: Bool) -> Text {
+  if not has_counts { return items.join(",") }
+  items.chunks_by(item => item).map(run => "0{run.size}  OF {run[0]}").join(",")
 }
 
 fn written_parts(parts: List<Part>) -> Text {

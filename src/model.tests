@@ -150,6 +150,14 @@ fn shared_excess(label: Str, runs: [Run]) -> Int {
   pump_pressure(runs) - pump_pressure(runs.filter(run => "{run.label}.".starts_with("{label}.")))
 }
 
+// The parts of these lines and all that's beyond them, before joining.
+pub fn typed_parts(lays: [Lay]) -> Int {
+  lays.sum(lay => {
+    own = (lay.legs.flat_map(leg => leg) + lay.parts).size + 1
+    if lay.end is :splitter(_, beyond) { own + typed_parts(beyond) } else { own }
+  })
+}
+
 // The parts of just this line, after joining.
 fn own_parts(lay: Lay) -> Int {
   (lay.legs.flat_map(leg => joined(leg)) + joined(lay.parts)).size + 1

@@ -109,6 +109,36 @@ test "with any academy's tables, the normalized line gives the same exercise" (s
   }
 }
 
+test "a layout with counts gets just what it would with its copies written out" (seed: u64) {
+  for lesson in academies.lessons(seed) {
+    tables = tables_file.parse(lesson.tables_text())
+    if model.typed_parts(lesson.lays) <= 1000 {
+      expect outcome(lesson.counted_text(), tables) == outcome(lesson.layout_text(), tables)
+    } else {
+      expect has_too_many_parts(lesson.counted_text(), tables)
+    }
+  }
+}
+
+fn has_too_many_parts(text: Str, tables: Tables) -> Bool {
+  _ = shorthand.parse(text, tables) catch scan.ParseError(e) {
+    return e.message.starts_with("too many parts")
+  }
+
+  false
+}
+
+test "any layout with counts may be filled up to 1,000 parts, and no further" (seed: u64) {
+  for lesson in academies.lessons(seed) {
+    room = 1000 - model.typed_parts(lesson.lays)
+    if room < 1 { continue }
+    tables = tables_file.parse(lesson.tables_text())
+    full = "{room} of x, {lesson.counted_text()}"
+    expect shorthand.parse(full, tables).size == room + lesson.lays.size
+    expect has_too_many_parts("x, {full}", tables)
+  }
+}
+
 test "a length that's a little off whole sections is refused by any academy" (seed: u64) {
   for lesson in academies.lessons(seed) {
     tables = tables_file.parse(lesson.tables_text())
