@@ -114,10 +114,17 @@ pub fn add_hose(edit leg: Leg, hose: Hose) {
 // How many of its splitter's outlets the line takes.
 pub fn Line.outlets(self) -> Int { max(@legs.size, 1) }
 
-// How many hoses, height changes, appliances, splitters and nozzles are in the line and beyond it.
-pub fn Line.parts(self) -> Int {
-  beyond = if @end is :splitter(_, lines) { lines.sum(line => line.parts()) } else { 0 }
-  @legs.sum(leg => leg.size) + @steps.size + 1 + beyond
+// How many hoses, height changes, appliances, splitters and nozzles are in the lines and beyond.
+pub fn count_parts(lines: [Line]) -> Int {
+  claim result == lines.sum(line => line_parts(line))
+
+  var total = 0
+  for line in lines {
+    total += line.legs.sum(leg => leg.size) + line.steps.size + 1
+    if line.end is :splitter(_, beyond) { total += count_parts(beyond) }
+  }
+
+  total
 }
 
 // Whether the line, and all that's beyond it, uses only equipment that's in the tables, and has an
@@ -155,6 +162,17 @@ pub spec fn is_stocked(step: Step, tables: Tables) -> Bool {
 
 pub spec fn is_stocked_leg(leg: Leg, tables: Tables) -> Bool {
   every hose in leg { tables.hoses.has(hose.size) }
+}
+
+pub spec fn line_parts(line: Line) -> Int {
+  line.legs.sum(leg => leg.size) + line.steps.size + end_parts(line.end)
+}
+
+pub spec fn end_parts(end: End) -> Int {
+  match end {
+    :nozzle(_) => 1
+    :splitter(_, lines) => 1 + lines.sum(line => line_parts(line))
+  }
 }
 
 pub spec fn are_alike(a: Step, b: Step) -> Bool {

@@ -11,8 +11,8 @@ import scan { ParseError, Scanner }
 import ./amounts { Positive, show }
 import ./counts { Count, Tally, max_parts }
 import ./layout {
-  End, Hose, Leg, Line, Lines, Step, add_hose, add_step, is_buildable, is_buildable_end, is_stocked,
-  is_stocked_leg,
+  End, Hose, Leg, Line, Lines, Step, add_hose, add_step, end_parts, is_buildable, is_buildable_end,
+  is_stocked, is_stocked_leg, line_parts,
 }
 import ./tables { Appliance, Splitter, Tables, is_name_char, name_key }
 
@@ -24,6 +24,11 @@ pub fn parse(text: Str, tables: Tables) -> Lines {
     every line in result { is_buildable(line, tables) }
   }
 
+  // Counts never make a layout of over 1,000 parts.
+  claim if succeeds and parse_count returned some(_) {
+    result.sum(line => line_parts(line)) <= 1000
+  }
+
   var input = scan.new(text), tally = Tally {}
   lines = parse_lines(edit input, edit tally, tables, 0)
   if peek(edit input) is not none { fail input.error("expected ',' or the end of the layout") }
@@ -33,7 +38,7 @@ pub fn parse(text: Str, tables: Tables) -> Lines {
 // Writes the normalized line, which `parse` reads as the same layout.
 pub fn normalized(lines: [Line]) -> Text {
   // With a count, a larger layout would be refused when it's read back.
-  normalized_lines(lines, uses_counts: lines.sum(line => line.parts()) <= max_parts)
+  normalized_lines(lines, uses_counts: layout.count_parts(lines) <= max_parts)
 }
 
 fn normalized_lines(lines: [Line], uses_counts: Bool) -> Text {
@@ -76,34 +81,42 @@ fn parse_lines(edit input: Scanner, edit tally: Tally, tables: Tables, depth: In
     every line in result { is_buildable(line, tables) }
   }
 
-  parse_list(
-    edit input,
-    edit tally,
-    (edit rest, edit one) => parse_line(edit rest, edit one, tables, depth),
-  )
+  claim if succeeds {
+    tally.parts >= (old tally).parts + result.sum(line => line_parts(line))
+  }
+
+  claim if succeeds and ((old tally).has_count or parse_count returned some(_)) { tally.has_count }
+  claim if succeeds { not tally.is_over_limit() }
+
+  var lines = List<Line>()
+  while lines.is_empty() or eat(edit input, ",") {
+    invariant tally.parts >= (old tally).parts + lines.sum(line => line_parts(line))
+
+    lines += parse_copies(
+      edit input,
+      edit tally,
+      (edit rest, edit one) => parse_line(edit rest, edit one, tables, depth),
+    )
+  }
+
+  lines
 }
 
-// Reads lines or legs, with commas between them, and makes the copies that their counts stand for.
-inline fn parse_list<T: Copy, E>(
+// Reads a line or a leg, with any count before it, and returns the copies that it stands for.
+inline fn parse_copies<T: Copy, E>(
   edit input: Scanner,
   edit tally: Tally,
   parse_item: fn(edit Scanner, edit Tally) -> T fails E,
 ) -> List<T> {
-  var items = List<T>()
-  loop {
-    start = next_offset(edit input)
-    count = parse_count(edit input)
-    var one = Tally {}
-    item = parse_item(edit input, edit one)
+  start = next_offset(edit input)
+  count = parse_count(edit input)
+  var one = Tally {}
+  item = parse_item(edit input, edit one)
 
-    // Nested counts multiply, so the limit is checked before any copy is made.
-    tally.add(one, count)
-    if tally.is_over_limit() { fail too_many_parts(input, start) }
-
-    for _ in 1..(count else 1) { items.push(item) }
-    items.push(item)  // This moves it, so nothing is copied where there's no count.
-    if not eat(edit input, ",") { return items }
-  }
+  // Nested counts multiply, so the limit is checked before any copy is made.
+  tally.add(one, count)
+  if tally.is_over_limit() { fail too_many_parts(input, start) }
+  if count is some(copies) { List.filled(copies, item) } else { [item] }
 }
 
 // Returns none, and consumes only spaces, if what comes next isn't a number and "of".
@@ -135,6 +148,8 @@ fn too_many_parts(input: Scanner, start: Size) -> ParseError {
 
 fn parse_line(edit input: Scanner, edit tally: Tally, tables: Tables, depth: Int) -> Line {
   claim if succeeds { is_buildable(result, tables) }
+  claim if succeeds { tally.parts >= (old tally).parts + line_parts(result) }
+  claim if succeeds and ((old tally).has_count or parse_count returned some(_)) { tally.has_count }
 
   legs = parse_legs(edit input, edit tally, tables)
   var steps = List<Step>()
@@ -158,14 +173,26 @@ fn parse_legs(edit input: Scanner, edit tally: Tally, tables: Tables) -> List<Le
     result.size != 1 and every leg in result { is_stocked_leg(leg, tables) }
   }
 
+  claim if succeeds {
+    tally.parts >= (old tally).parts + result.sum(leg => leg.size)
+  }
+
+  claim if succeeds and ((old tally).has_count or parse_count returned some(_)) { tally.has_count }
+
   start = next_offset(edit input)
   if not eat(edit input, "[") { return [] }
 
-  legs = parse_list(
-    edit input,
-    edit tally,
-    (edit rest, edit one) => parse_leg(edit rest, edit one, tables),
-  )
+  var legs = List<Leg>()
+  while legs.is_empty() or eat(edit input, ",") {
+    invariant tally.parts >= (old tally).parts + legs.sum(leg => leg.size)
+
+    legs += parse_copies(
+      edit input,
+      edit tally,
+      (edit rest, edit one) => parse_leg(edit rest, edit one, tables),
+    )
+  }
+
   if not eat(edit input, "]") {
     fail input.error("expected a hose, ',' or ']': a leg has only hoses")
   }
@@ -179,6 +206,7 @@ fn parse_legs(edit input: Scanner, edit tally: Tally, tables: Tables) -> List<Le
 
 fn parse_leg(edit input: Scanner, edit tally: Tally, tables: Tables) -> Leg {
   claim if succeeds { is_stocked_leg(result, tables) }
+  claim if succeeds { tally.parts >= (old tally).parts + result.size }
 
   if not is_at_hose(edit input) { fail input.error("expected a hose: a leg has only hoses") }
   var leg: Leg = [parse_hose(edit input, tables)]
@@ -270,6 +298,8 @@ fn parse_hose(edit input: Scanner, tables: Tables) -> Hose {
 
 fn parse_end(edit input: Scanner, edit tally: Tally, tables: Tables, depth: Int) -> End {
   claim if succeeds { is_buildable_end(result, tables) }
+  claim if succeeds { tally.parts >= (old tally).parts + end_parts(result) }
+  claim if succeeds and ((old tally).has_count or parse_count returned some(_)) { tally.has_count }
 
   start = next_offset(edit input)
   name = input.eat_chars_while(is_name_char)
