@@ -47,3 +47,19 @@ expect_refusal "$(repeat 15000 '50x2 +1 ')-101 n" \
   'L1 works out below zero pressure after height change 15000 (up 1 ft): -0.5 psi'
 expect_refusal "$(repeat 100 'y(')$(repeat 17999 '50x2 n,')-101 n$(repeat 100 ')')" \
   "L$(repeat 100 '1.')18000 works out below zero pressure at its start: -0.5 psi"
+
+# Counts may stand for just 1,000 parts, and higher ones are refused without making their copies.
+expect_pump '1000 of n' '50.0 psi at 100000 gpm'
+expect_pump '[998 of 50x2] s n' '51.0 psi at 100 gpm'
+expect_pump "$(repeat 100 '1 of y(')900 of n$(repeat 100 ')')" '150.0 psi at 90000 gpm'
+expect_refusal "$(repeat 100 '1000 of y(')1000 of n$(repeat 100 ')')" 'too many'
+expect_refusal "$(repeat 100 '999 of n, y(')n$(repeat 100 ')')" 'too many'
+expect_refusal "1000 of $(repeat 60000 's ')n" 'too many'
+expect_refusal "$(repeat 120000 '9') of n" 'too many'
+expect_refusal "$(repeat 17999 '50x2 n,')1 of n" 'too many'
+
+# LAYOUT gives the same page when it's typed back in, on either side of that limit.
+for lines in 1000 1001 30000; do
+  "$PROGRAM" --tables tables "$(repeat $((lines - 1)) 'n,')n" > out
+  "$PROGRAM" --tables tables "$(sed -n 2p out)" | cmp - out
+done
