@@ -92,11 +92,12 @@ fn parse_lines(edit input: Scanner, edit tally: Tally, tables: Tables, depth: In
   while lines.is_empty() or eat(edit input, ",") {
     invariant tally.parts >= (old tally).parts + lines.sum(line => line_parts(line))
 
-    lines += parse_copies(
+    copies = parse_copies(
       edit input,
       edit tally,
       (edit rest, edit one) => parse_line(edit rest, edit one, tables, depth),
     )
+    lines.append(copies)
   }
 
   lines
@@ -186,11 +187,12 @@ fn parse_legs(edit input: Scanner, edit tally: Tally, tables: Tables) -> List<Le
   while legs.is_empty() or eat(edit input, ",") {
     invariant tally.parts >= (old tally).parts + legs.sum(leg => leg.size)
 
-    legs += parse_copies(
+    copies = parse_copies(
       edit input,
       edit tally,
       (edit rest, edit one) => parse_leg(edit rest, edit one, tables),
     )
+    legs.append(copies)
   }
 
   if not eat(edit input, "]") {
