@@ -61,6 +61,7 @@ Write each line in the order that the water flows. Names come from the tables, i
 | `fog150` | a nozzle, which ends the line |
 | `wye(LINE, LINE)` | a splitter, which ends the line, and the lines that leave it |
 | `LINE, LINE` | several lines from the pump |
+| `2 of LINE`, `[2 of LEG]` | that many copies of a line or a leg |
 
 In the exercise, L1 is the pump's first line, and L1.2 is the second line from L1's splitter. A
 branch is the whole way from the pump to a nozzle, and has the name of its last line.
@@ -79,6 +80,26 @@ last. Each portion goes to the leg whose unrounded friction loss would be least 
 the first such leg on a tie, so a share may be 0. Each hose in a leg loses friction at that leg's
 share, rounded as usual, and the line counts the greatest leg's loss, once. Legs have no labels and
 aren't branches, and a line with legs is throttled as one, by the same amount on each leg.
+
+## Counts
+A line or a leg may begin with one count, which is a whole number from 1, a space and `of`. So these
+two are the same layout:
+
+    [2 of 300x2.5] siamese wye(2 of 150x1.75 fog150)
+    [300x2.5, 300x2.5] siamese wye(150x1.75 fog150, 150x1.75 fog150)
+
+A count copies all that's beyond its line too, which may have counts of its own. Each copy has its
+own outlet, inlet, equipment and rows.
+
+A layout that has a count may stand for at most 1,000 parts. A part is a hose, a height change, an
+appliance, a splitter or a nozzle, counted before like steps are joined. A layout with no count has
+no such limit.
+
+LAYOUT uses a count for lines or legs that are alike after joining, however they were typed. It has
+to give the same exercise when it's typed back in, so there are two exceptions:
+- Like lines or legs share a count only if they're next to each other. `A, B, A` stays as it is,
+  since `2 of A, B` would renumber them.
+- A layout that still has over 1,000 parts after joining is written out in full.
 
 ## Layouts that work out below zero
 A height change happens along the hose written before it, back to the previous height change or the
@@ -139,6 +160,8 @@ These are proved for any tables, and for every layout that gets an answer:
   There's a `share` if any appliance has several inlets.
 - **Joining.** Joining like steps keeps a line's or a leg's length of each size of hose, and a
   line's climb and fall. Nothing is joined to an appliance, or across one.
+- **Counts.** A layout with a count never comes to more than 1,000 parts after joining. That the
+  limit falls at exactly 1,000, counted before joining, is only tested.
 
 The refusal is proved too, for any layout whose flows and losses aren't too large to work out. It's
 refused as below zero just when one of the places above is below zero. The line, the place and the
@@ -148,10 +171,11 @@ The proofs start from the tables and the layout as they were read, and stop at f
 So these are only tested:
 - that the tables and the shorthand are read as they were meant, and that a valid layout does get an
   answer
+- that a layout with counts gets the page that it would with its copies written out
 - that the normalized line reads back as the same layout, and gives the same page
 - the words, labels and figures in each printed row and sentence, and that each one reaches the page
 - the error messages and the exit codes
-- that the shares are found promptly
+- that the shares are found promptly, and that too many parts are refused promptly
 
 For generated academies, each with its own units and tables, the tests compare each refusal's
 message, and each whole page apart from its spacing, with a separate, plain model. They also read the

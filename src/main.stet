@@ -20,6 +20,9 @@ import ./tables_file { BadTables }
 // A line may begin with legs of hose that are laid side by side. Put them in square brackets, and
 // then name their appliance, as in '[150x3, 150x2.5] standpipe up 100 150x1.75 fog150'. Legs can't
 // branch, or come from different splitters.
+//
+// To repeat a line or a leg, begin it with a count, as in
+// '[2 of 300x2.5] siamese wye(2 of 150x1.75 fog150)'.
 data Options {
   tables: cli.File,  // the academy's units, hoses, splitters, appliances and nozzles
   layout: Words,     // the layout, in quotes if it has parentheses or brackets

@@ -602,6 +602,7 @@ test "the tables and the layout are both needed" with scenarios {
     expect run_command("-t us").exit_code == 2
     expect run_command("--help").stdout.contains("LENGTHxDIAMETER")
     expect run_command("--help").stdout.contains("[150x3, 150x2.5] standpipe")
+    expect run_command("--help").stdout.contains("[2 of 300x2.5] siamese wye(2 of 150x1.75 fog150)")
   })
 }
 
