@@ -90,6 +90,7 @@ fn parse_lines(edit input: Scanner, edit tally: Tally, tables: Tables, depth: In
 
   var lines = List<Line>()
   while lines.is_empty() or eat(edit input, ",") {
+    // The tally has every part of every copy, and also those that joining has removed.
     invariant tally.parts >= (old tally).parts + lines.sum(line => line_parts(line))
 
     copies = parse_copies(
