@@ -141,8 +141,9 @@ These are proved for any tables, and for every layout that gets an answer:
 - **Shares.** They're just what dealing a portion at a time would give. No other way to deal those
   portions makes the greatest unrounded leg loss smaller.
 - **Losses.** Each friction loss and height change is the formula's exact value, rounded to the
-  nearest step. A splitter's or an appliance's loss counts just when the flow is over its threshold.
-  A line's loss includes that of its greatest leg, once.
+  nearest multiple of the tables' `round`. A splitter's or an appliance's loss counts just when the
+  flow is over its `above`, or always if it has none. A line with legs counts the greatest of their
+  losses, once.
 - **Branches.** There's one for each nozzle, with the route to it and the loss of each line on the
   way. Its demand is the nozzle's pressure plus those losses. The pump pressure is the highest
   demand, and each branch's excess is the difference. The losses are the rounded ones, so in a near
@@ -150,7 +151,8 @@ These are proved for any tables, and for every layout that gets an answer:
 - **Throttles.** With the pump and just the listed throttles set, those losses leave every nozzle
   exactly its rated pressure. Each throttle is on one of the layout's lines, and lowers the pressure
   to what that line needs. The water gets into each line and past each height change without going
-  below zero, and neither the pump nor a throttle is set below zero.
+  below zero, and neither the pump nor a throttle is set below zero. Elsewhere, such as just after
+  an appliance, the pressure isn't checked, and may work out below zero.
 - **The answer's sentences.** There's one for every throttle, however small, and one for each branch
   with no excess and for no other branch.
 - **Equipment.** The list has every item that the layout uses, once, with its count, and nothing
@@ -158,21 +160,23 @@ These are proved for any tables, and for every layout that gets an answer:
   it has outlets. Legs go into an appliance that has an inlet for each.
 - **Tables.** No diameter or name has two entries. Which spellings count as one name is only tested.
   There's a `share` if any appliance has several inlets.
-- **Joining.** Joining like steps keeps a line's or a leg's length of each size of hose, and a
-  line's climb and fall. Nothing is joined to an appliance, or across one.
+- **Joining.** Like steps in a row are joined, so `100x3 100x3` becomes `200x3`. That never changes
+  how much hose of each size a line or a leg has, or how far a line climbs or falls. Nothing is
+  joined to an appliance, or across one.
 - **Counts.** A layout with a count never comes to more than 1,000 parts after joining. That the
   limit falls at exactly 1,000, counted before joining, is only tested.
 
-The refusal is proved too, for any layout whose flows and losses aren't too large to work out. It's
-refused as below zero just when one of the places above is below zero. The line, the place and the
-pressure that go into the message are those of the first such place.
+It's also proved that a layout is refused as below zero just when the pressure is below zero at the
+start of a line or after a height change. The line, the place and the pressure that go into the
+message are those of the first such place. This leaves out a layout whose flows or losses are too
+large to work out.
 
 The proofs start from the tables and the layout as they were read, and stop at figures and lists.
 So these are only tested:
-- that the tables and the shorthand are read as they were meant, and that a valid layout does get an
-  answer
+- that the tables and the shorthand are read as they were meant
+- that a valid layout does get an answer, and that the program doesn't crash
 - that a layout with counts gets the page that it would with its copies written out
-- that the normalized line reads back as the same layout, and gives the same page
+- that LAYOUT has the right counts, and gives the same page when it's typed back in
 - the words, labels and figures in each printed row and sentence, and that each one reaches the page
 - the error messages and the exit codes
 - that the shares are found promptly, and that too many parts are refused promptly
@@ -184,4 +188,4 @@ printed answer as a crew would, and check that each nozzle gets its rating. Thos
 any size, with all 9 places, are generated for three small layouts, which have no friction loss and
 no legs. Very large layouts, and shares of billions of portions, have only fixed tests.
 
-A figure that's too large is caught at run time, and refused.
+A figure over about 9.2 billion is too large. That's checked as the program runs, and it's refused.
