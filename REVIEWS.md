@@ -37,3 +37,31 @@ tables/us.txt.
    `200x3 thief(150x1.75 fog150, 200x2.5 fog250, 150x1.75 fog150)` gets no count, and nor does
    `50x3 fog150` typed out 501 times. With a count, the first would be renumbered when it's typed
    back in, and the second refused.
+
+## 2027-01-07, at 1f5e712, a second look at the same code
+**No bug found.** This one looked where the review above didn't.
+
+### What was tried
+- The printed working, read as a student would. On 5,306 pages from 6,000 random layouts, each with
+  its own random tables, every row of STEP 1, STEP 2 and STEP 3 was worked again in exact fractions.
+  Then the ANSWER's pump and throttles were followed to each nozzle. All agreed. Figures had up to 9
+  places, splitters nested up to 6 deep, lines had up to 11 legs, and an `above` was often exactly a
+  nozzle's flow.
+- Whether old pages have changed. Those 6,000 layouts gave the same page, apart from LAYOUT, or the
+  same refusal, as a build from before counts (693f124). So did the 1,750 that a build from before
+  legs (2d03d67) could read. The owner's cases pass, with the one that turns.jsonl replaces.
+- The command line: layouts that start with `-20`, unquoted ones, 60,000 arguments, each way to write
+  `--tables`, and bytes that aren't UTF-8. Standard error closed or full, and a limit on file size.
+- What an instructor might type or paste: `1,000x3`, `100x2,5`, `2x100x3`, `-1-1/2`, typeset dashes,
+  invisible spaces and a whole page. Each was refused with a caret, and none was misread.
+- Tables with decimal commas, thousands separators, units after numbers, `#` inside a word, stray
+  line separators, and a very coarse `round` or `share`. About 30 more odd names.
+- Wide rows among many lines, and 500 lines that each look up Greek names in tables of 1,000. The
+  slowest took 0.14 s.
+
+### For the owner to decide
+The four questions above are still open. There's one more, which breaks no rule.
+
+5. **Should the tables give a highest pump pressure?** With tables/us.txt, a stray zero in
+   `1000x1.75 fog250` gets a page that says to pump at 1068.8 psi, with no warning. The sum is right,
+   but no crew could pump it. Such a limit would catch the slip in question 2 as well.
