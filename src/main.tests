@@ -168,6 +168,148 @@ test "an appliance is a step in its line" with scenarios {
   })
 }
 
+test "a layout that's below zero after an appliance is refused" with scenarios {
+  with_tool(() => {
+    expect run_command("-t us '100x3 up 10 standpipe 300x3 down 230 fog150'")
+      == below_zero("L1", "after appliance 1 (standpipe)", "-9.6 psi")
+    expect run_command("-t us '200x3 wye(150x1.75 fog150, standpipe 200x2.5 down 140 tip7/8)'")
+      == below_zero("L1.2", "after appliance 1 (standpipe)", "-9.8 psi")
+    expect run_command("-t us '100x3 up 10 standpipe 300x3 down 211 fog150'")
+      == below_zero("L1", "after appliance 1 (standpipe)", "-0.1 psi")
+    expect run_command(
+      "-t us '[2 of 100x3] siamese down 10 standpipe LADDERPIPE 300x3 down 230 fog150'"
+    ) == below_zero("L1", "after appliance 3 (ladderpipe)", "-9.6 psi")
+    expect run_command("-t us '100x3 up 10 standpipe up 10 300x3 down 250 fog150'")
+      == below_zero("L1", "after appliance 1 (standpipe)", "-14.6 psi")
+  })
+}
+
+test "exactly zero after an appliance is answered" with scenarios {
+  with_tool(() => {
+    layout = "100x3 up 10 standpipe 300x3 down 210.8 fog150"
+    expect run_command("-t us '{layout}'") == CommandResult {
+      stdout: """
+        LAYOUT
+          100x3 up 10 standpipe 300x3 down 210.8 fog150
+
+        EQUIPMENT
+          8 x  3 in hose (50 ft section)
+          1 x  standpipe appliance (2 inlets)
+          1 x  fog150 nozzle (150 gpm at 100 psi)
+
+        STEP 1. Add up the nozzles beyond each line
+          L1  pump to fog150  150 gpm
+
+        STEP 2. Find the pressure lost in each line
+          Friction loss = coefficient x (length / 100 ft) x (flow / 100 gpm)^2
+          Friction and height are rounded to the nearest 0.1 psi.
+
+          L1  100 ft of 3 in hose  0.8 x (100/100) x (150/100)^2     1.8 psi
+              up 10 ft             0.5 x 10                          5.0 psi
+              standpipe            from the tables                  25.0 psi
+              300 ft of 3 in hose  0.8 x (300/100) x (150/100)^2     5.4 psi
+              down 210.8 ft        0.5 x -210.8                   -105.4 psi
+              total                                                -68.2 psi
+
+        STEP 3. Add up each branch, from the pump to its nozzle
+          Branch  Nozzle  Nozzle + line losses    Demand   Excess
+          L1      fog150  100.0 - 68.2          31.8 psi  0.0 psi
+
+        ANSWER
+          Pump pressure: 31.8 psi at 150 gpm
+          Branch L1 (fog150) sets the pressure.
+          Nothing needs throttling.
+
+        """,
+    }
+  })
+}
+
+test "the pressure doesn't count after the appliance that legs go into" with scenarios {
+  with_tool(() => {
+    layout = "[2 of 600x2.5] siamese down 200 tip1-1/2"
+    expect run_command("-t us '{layout}'") == CommandResult {
+      stdout: """
+        LAYOUT
+          [2 of 600x2.5] siamese down 200 tip1-1/2
+
+        EQUIPMENT
+          24 x  2.5 in hose (50 ft section)
+           1 x  siamese appliance (2 inlets)
+           1 x  tip1-1/2 nozzle (600 gpm at 80 psi)
+
+        STEP 1. Add up the nozzles beyond each line
+          L1  pump to tip1-1/2  600 gpm
+              legs to siamese   300 + 300 = 600 gpm
+
+        STEP 2. Find the pressure lost in each line
+          Friction loss = coefficient x (length / 100 ft) x (flow / 100 gpm)^2
+          Friction and height are rounded to the nearest 0.1 psi.
+          Legs share their line's flow, in portions of 0.1 gpm, to even out their losses.
+
+          L1  leg 1: 600 ft of 2.5 in hose  2 x (600/100) x (300/100)^2 = 108.0
+              leg 2: 600 ft of 2.5 in hose  2 x (600/100) x (300/100)^2 = 108.0
+              legs                          greatest of 108.0, 108.0              108.0 psi
+              siamese                       600 is over 350 gpm                    10.0 psi
+              down 200 ft                   0.5 x -200                           -100.0 psi
+              total                                                                18.0 psi
+
+        STEP 3. Add up each branch, from the pump to its nozzle
+          Branch  Nozzle    Nozzle + line losses    Demand   Excess
+          L1      tip1-1/2  80.0 + 18.0           98.0 psi  0.0 psi
+
+        ANSWER
+          Pump pressure: 98.0 psi at 600 gpm
+          Branch L1 (tip1-1/2) sets the pressure.
+          Nothing needs throttling.
+
+        """,
+    }
+  })
+}
+
+test "the pressure doesn't count after an appliance that follows a hose" with scenarios {
+  with_tool(() => {
+    layout = "100x2.5 up 10 600x2.5 standpipe 100x2.5 down 150 tip1-1/8"
+    expect run_command("-t us '{layout}'") == CommandResult {
+      stdout: """
+        LAYOUT
+          100x2.5 up 10 600x2.5 standpipe 100x2.5 down 150 tip1-1/8
+
+        EQUIPMENT
+          16 x  2.5 in hose (50 ft section)
+           1 x  standpipe appliance (2 inlets)
+           1 x  tip1-1/8 nozzle (265 gpm at 50 psi)
+
+        STEP 1. Add up the nozzles beyond each line
+          L1  pump to tip1-1/8  265 gpm
+
+        STEP 2. Find the pressure lost in each line
+          Friction loss = coefficient x (length / 100 ft) x (flow / 100 gpm)^2
+          Friction and height are rounded to the nearest 0.1 psi.
+
+          L1  100 ft of 2.5 in hose  2 x (100/100) x (265/100)^2   14.0 psi
+              up 10 ft               0.5 x 10                       5.0 psi
+              600 ft of 2.5 in hose  2 x (600/100) x (265/100)^2   84.3 psi
+              standpipe              from the tables               25.0 psi
+              100 ft of 2.5 in hose  2 x (100/100) x (265/100)^2   14.0 psi
+              down 150 ft            0.5 x -150                   -75.0 psi
+              total                                                67.3 psi
+
+        STEP 3. Add up each branch, from the pump to its nozzle
+          Branch  Nozzle    Nozzle + line losses     Demand   Excess
+          L1      tip1-1/8  50.0 + 67.3           117.3 psi  0.0 psi
+
+        ANSWER
+          Pump pressure: 117.3 psi at 265 gpm
+          Branch L1 (tip1-1/8) sets the pressure.
+          Nothing needs throttling.
+
+        """,
+    }
+  })
+}
+
 // The US tables, with one change.
 fn us_with(before: Str, after: Str) -> Text { samples.us_file.utf8_lossy().replace(before, after) }
 
