@@ -49,6 +49,21 @@ pub fn lessons(seed: u64) -> List<Lesson> {
   drawn
 }
 
+// Lessons of one line that ends in a fall, with just enough or too little pressure at the top. Few
+// of the lessons above are near zero anywhere.
+pub fn downhill_lessons(seed: u64) -> List<Lesson> {
+  var rng = random.new(seed), drawn = List<Lesson>()
+  for _ in 0..16 {
+    academy = Academy { ..draw_academy(edit rng, extra_pressure: 0), per_height: 1_000 }
+    var lay = draw_lays(edit rng, academy, outlets: 3, depth: 0)[0]
+    :nozzle(nozzle) = lay.end else panic("there's no depth for a splitter")
+    lay.parts.push(:down(nozzle.pressure + pick(edit rng, [0, 1, 700, 10_000])))
+    drawn.push(Lesson { academy, lays: [lay] })
+  }
+
+  drawn
+}
+
 // Replaces some lines and legs with copies of earlier ones, which needn't be next to them.
 fn with_repeats(edit rng: random.Rng, take lays: List<Lay>) -> List<Lay> {
   for edit lay in lays {

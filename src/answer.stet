@@ -1,7 +1,7 @@
 // The answer to an exercise. A branch is the whole way from the pump to one nozzle.
 import ./amounts { Amount, add, subtract }
 import ./layout { Line, Lines }
-import ./pressures { BelowZero, is_clear, is_first }
+import ./pressures { BelowZero, is_clear, is_first, is_past_hose }
 import ./tables { Nozzle, Tables }
 import ./throttles { Throttle, fits, surplus, taken_off }
 import ./working { Supply, WorkedLine, WorkedStep, is_worked, is_worked_line }
@@ -212,8 +212,8 @@ spec fn are_listed(branches: [Branch], wanted: [Int], pump_pressure: Amount) -> 
 }
 
 // Follows the water forward from `pressure`, through each throttle, hose, slope and splitter. No
-// throttle may have to add pressure, the water has to get into each line and past each height
-// change, and each nozzle has to get just what it's rated for.
+// throttle may have to add pressure, the water has to get into each line and past each of its
+// steps, and each nozzle has to get just what it's rated for.
 spec fn feeds_every_nozzle(supply: Supply, pressure: Int) -> Bool {
   every line in supply.lines {
     supply.pressure >= line.need
@@ -224,16 +224,39 @@ spec fn feeds_every_nozzle(supply: Supply, pressure: Int) -> Bool {
 spec fn feeds_line(line: WorkedLine, pressure: Int) -> Bool {
   past_legs = pressure - line.legs_loss.units
   left = past_legs - line.steps.sum(step => step.loss.units)
-  pressure >= 0 and clears_every_height(line.steps, past_legs) and match line.end {
-    :nozzle(nozzle) => left == nozzle.pressure.units
-    :splitter(_, loss, beyond) => feeds_every_nozzle(beyond, left - loss.units)
-  }
+  pressure >= 0
+    and clears_every_height(line.steps, past_legs)
+    and (every passed in 0..=line.steps.size { gets_past(line, passed, past_legs) })
+    and match line.end {
+      :nozzle(nozzle) => left == nozzle.pressure.units
+      :splitter(_, loss, beyond) => feeds_every_nozzle(beyond, left - loss.units)
+    }
 }
 
 spec fn clears_every_height(steps: [WorkedStep], pressure: Int) -> Bool {
   every at in 0..steps.size {
     steps[at].step is :hose(_) | :appliance(_)
       or steps[..at + 1].sum(step => step.loss.units) <= pressure
+  }
+}
+
+// Whether `pressure` takes the water past that many steps, whatever they are. A fall that's written
+// later can only help where the water has already been through some of the hose that it's along.
+spec fn gets_past(line: WorkedLine, passed: Int, pressure: Int) -> Bool {
+  help = if is_past_hose(line, passed) { next_fall(line.steps, passed) } else { 0 }
+  0 <= passed <= line.steps.size
+    and line.steps[..passed].sum(step => step.loss.units) <= pressure + help
+}
+
+// What the first height change from `at` on gives back, or 0 if it's a climb or there's none.
+spec fn next_fall(steps: [WorkedStep], at: Int) -> Int {
+  decreases steps.size - at
+
+  worked = steps.get(at) else return 0
+  match worked.step {
+    :down(_) => -worked.loss.units
+    :up(_) => 0
+    :hose(_) | :appliance(_) => next_fall(steps, at + 1)
   }
 }
 

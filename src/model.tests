@@ -382,15 +382,20 @@ pub fn refusal(lesson: Lesson) -> Text? {
     var pressure = run.start_pressure(runs)
     var places: List<(Text, Int)> = [("at its start", pressure)]
     pressure -= legs_loss(run.lay, academy)
-    for part in joined(run.lay.parts) {
+    parts = joined(run.lay.parts)
+    for at, part in parts {
       pressure -= part_loss(part, flow(run.lay), academy)
-      change = match part {
-        :hose(_, _) | :appliance(_) => continue
-        :up(height) => "up {academy.length(height)}"
-        :down(height) => "down {academy.length(height)}"
+      changes = parts[..at + 1].count(each => each is :up(_) | :down(_))
+      appliances = parts[..at + 1].count(each => each is :appliance(_))
+      place = match part {
+        :hose(_, _) => continue
+        :appliance(_) if has_hose_or_legs_between(parts[..at], run.lay) => continue
+        :appliance(row) => "after appliance {appliances} ({row.name})"
+        :up(height) => "after height change {changes} (up {academy.length(height)})"
+        :down(height) => "after height change {changes} (down {academy.length(height)})"
       }
 
-      places.push(("after height change {places.size} ({change})", pressure))
+      places.push((place, pressure))
     }
 
     if places.first_where(each => each.1 < 0) is some((place, there)) {
@@ -399,6 +404,15 @@ pub fn refusal(lesson: Lesson) -> Text? {
   }
 
   none
+}
+
+// Whether any lie between the end of `earlier` and its last height change, or else its line's
+// start.
+fn has_hose_or_legs_between(earlier: [Part], lay: Lay) -> Bool {
+  match earlier.find_last_where(part => part is :up(_) | :down(_)) {
+    some(change) => earlier[change..].any(part => part is :hose(_, _))
+    none => not lay.legs.is_empty() or earlier.any(part => part is :hose(_, _))
+  }
 }
 
 fn Academy.length(self, length: Int) -> Text { "{number(length)} {@length_unit}" }

@@ -66,8 +66,19 @@ pub spec fn is_clear_up_to(line: WorkedLine, limit: Int) -> Bool {
 // Whether the place that's `passed` steps along the line counts, and is below zero.
 pub spec fn is_below_zero(line: WorkedLine, passed: Int) -> Bool {
   0 <= passed <= line.steps.size
-    and (passed == 0 or line.steps[passed - 1].step is :up(_) | :down(_))
+    and (passed == 0 or not is_past_hose(line, passed))
     and pressure_after(line, passed) < 0
+}
+
+// Whether water that's gone through any legs and `passed` steps has been through hose since its
+// last height change, or since the line's start if there's been none.
+pub spec fn is_past_hose(line: WorkedLine, passed: Int) -> Bool {
+  if not 0 < passed <= line.steps.size { return line.legs.size > 0 }
+  match line.steps[passed - 1].step {
+    :hose(_) => true
+    :up(_) | :down(_) => false
+    :appliance(_) => is_past_hose(line, passed - 1)
+  }
 }
 
 // The pressure that's `passed` steps along the line. Any legs lie between its start and its steps.

@@ -210,6 +210,42 @@ test "a crew that follows the printed answer gives each nozzle its rating" (seed
   }
 }
 
+test "a line that's near zero above a fall gets the model's page or refusal" (seed: u64) {
+  for lesson in academies.downhill_lessons(seed) {
+    text = outcome(lesson.layout_text(), tables_file.parse(lesson.tables_text()))
+    if model.refusal(lesson) is some(reason) {
+      expect text == reason
+    } else {
+      expect unpadded(text) == model.page(lesson)
+    }
+  }
+}
+
+// This knows nothing of where the pressure counts. It puts each fall as early as it could be, along
+// the first hose since the last height change, and follows the page's own rows.
+test "the water gets past every row of a page" (seed: u64) {
+  for lesson in academies.downhill_lessons(seed) {
+    tables = tables_file.parse(lesson.tables_text())
+    page = printed(lesson.layout_text(), tables) catch BelowZero(_) { continue }
+    var in_order = List<Amount>(), first_hose: Int? = none
+    for row in rows_under("STEP 2", page) {
+      [part, _, loss] = row.filter(cell => cell != "L1") else continue
+      at = if part.starts_with("down ") { first_hose else in_order.size } else { in_order.size }
+      in_order.insert(at, amount(loss.cut(' ').0))
+      if part == "legs" or part.ends_with(" hose") { first_hose = first_hose else at }
+      if part.starts_with("up ") or part.starts_with("down ") { first_hose = none }
+    }
+
+    var pressure = amount(rows_under("ANSWER", page)[0][0].words().list()[2])
+    for loss in in_order {
+      pressure -= loss
+      expect pressure >= 0
+    }
+
+    expect lesson.lays[0].end is :nozzle(row) and show(pressure) == academies.number(row.pressure)
+  }
+}
+
 test "the smallest excess is still throttled, and doesn't set the pressure" {
   var tables = samples.us()
   tables.nozzles[0].pressure = 99.999999999
