@@ -1,7 +1,7 @@
 // The answer to an exercise. A branch is the whole way from the pump to one nozzle.
 import ./amounts { Amount, add, subtract }
 import ./layout { Line, Lines }
-import ./pressures { BelowZero, is_clear, is_first, is_past_hose }
+import ./pressures { BelowZero, is_clear, is_clear_line, is_first, is_past_hose }
 import ./tables { Nozzle, Tables }
 import ./throttles { Throttle, fits, surplus, taken_off }
 import ./working { Supply, WorkedLine, WorkedStep, is_worked, is_worked_line }
@@ -273,7 +273,48 @@ proof fn pressure_is_right(supply: Supply, lines: [Line], tables: Tables, lost: 
     })
       and line_demands(supply.lines[i], lost).has(lost + supply.lines[i].need.units)
       and feeds_line(supply.lines[i], supply.lines[i].need.units)
+  } by {
+    if supply.lines[i].end is :splitter(_, _, beyond) and lines[i].end is :splitter(_, rest) {
+      pressure_is_right(beyond, rest, tables, lost + supply.lines[i].loss.units)
+    }
+
+    line_is_fed(supply.lines[i], lines[i], tables)
   }
+}
+
+// It's enough to look at the places where the pressure counts.
+proof fn line_is_fed(worked: WorkedLine, line: Line, tables: Tables) {
+  require is_worked_line(worked, line, tables), is_clear_line(worked)
+
+  require if worked.end is :splitter(_, _, beyond) {
+    feeds_every_nozzle(beyond, beyond.pressure.units)
+  }
+
+  claim feeds_line(worked, worked.need.units)
+
+  past_legs = worked.need.units - worked.legs_loss.units
+  prove every step in worked.steps {
+    (step.step is :down(_) and step.loss <= 0) or (step.step is not :down(_) and step.loss >= 0)
+  }
+
+  prove if worked.end is :splitter(_, _, beyond) { beyond.pressure >= 0 }
+  prove worked.steps.sum(step => step.loss.units) <= past_legs
+  prove clears_every_height(worked.steps, past_legs)
+  prove every passed in 0..=worked.steps.size { gets_past(worked, passed, past_legs) } by {
+    next_fall_is_enough(worked.steps, passed, past_legs)
+  }
+}
+
+// Only a fall raises the pressure, so any shortfall lasts until the next height change.
+proof fn next_fall_is_enough(steps: [WorkedStep], passed: Int, pressure: Int) {
+  require 0 <= passed <= steps.size,
+    (every step in steps { step.step is :down(_) or step.loss >= 0 }),
+    clears_every_height(steps, pressure),
+    steps.sum(step => step.loss.units) <= pressure
+  decreases steps.size - passed
+  claim steps[..passed].sum(step => step.loss.units) <= pressure + next_fall(steps, passed)
+
+  if passed < steps.size { next_fall_is_enough(steps, passed + 1, pressure) }
 }
 
 // The surplus along a branch is what's supplied, less what its lines and its nozzle use.

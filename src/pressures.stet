@@ -1,7 +1,8 @@
 // Refuses a layout that works out below zero pressure, since no crew could pump it.
 //
-// A height change happens along the hose before it. So the pressure counts just where a line
-// starts, after any throttle on it, and after each height change.
+// A height change happens along the hose before it, so from a hose to the next height change, the
+// pressure isn't known. It counts just where a line starts, after any throttle on it, after each
+// height change, and after each appliance that follows one of those with no hose or legs between.
 import ./amounts { Amount }
 import ./layout { Step }
 import ./working { Supply, WorkedLine }
@@ -39,9 +40,18 @@ fn check_line(line: WorkedLine, route: [Int]) {
   // At the foot of a fall, this may be more than an Amount holds. Where it's first below zero it
   // fits, since the losses that took it there did.
   var units = i128(line.need.units) - line.legs_loss.units
+  var counts = line.legs.is_empty()
   for at, worked in line.steps {
+    invariant counts == not is_past_hose(line, at)
+
     units -= worked.loss.units
-    if worked.step.is_height_change() and units < 0 {
+    counts = match worked.step {
+      :hose(_) => false
+      :up(_) | :down(_) => true
+      :appliance(_) => counts
+    }
+
+    if counts and units < 0 {
       passed = line.steps[..at + 1].map(each => each.step)
       fail BelowZero { route, passed, pressure: Amount.units(Int(units)) }
     }

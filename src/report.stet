@@ -262,11 +262,14 @@ fn throttle_sentence(throttle: Throttle, tables: Tables) -> Text {
   "Throttle {place} by {drop}, down to {pressure_text(throttle.pressure, tables)}."
 }
 
-// Says where a layout is below zero. Height changes are numbered, since two may be alike.
+// Says where a layout is below zero. Height changes and appliances are each numbered, since two may
+// be alike.
 pub fn refusal(problem: BelowZero, tables: Tables) -> Text {
-  changes = problem.passed.filter(step => step.is_height_change())
-  place = match changes.last() {
-    some(change) => "after height change {changes.size} ({step_name(change, tables)})"
+  appliances = problem.passed.count(step => step is :appliance(_))
+  changes = problem.passed.count(step => step.is_height_change())
+  place = match problem.passed.last() {
+    some(:appliance(appliance)) => "after appliance {appliances} ({appliance.name})"
+    some(change) => "after height change {changes} ({step_name(change, tables)})"
     none => "at its start"
   }
 

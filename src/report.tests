@@ -83,10 +83,21 @@ test "the pressure doesn't count between like steps, or after a hose" {
     == "L1 works out below zero pressure after height change 1 (down 10 ft): -194.1 psi"
 }
 
-test "an appliance isn't a height change, and the pressure doesn't count after one" {
-  expect answer_lines("standpipe down 240 fog150")[0] == "Pump pressure: 5.0 psi at 150 gpm"
-  expect outcome("standpipe up 300 ladderpipe down 270 fog150", samples.us())
+test "appliances and height changes are numbered apart, and in their own line" {
+  tables = samples.us()
+  expect outcome("standpipe down 240 fog150", tables)
+    == "L1 works out below zero pressure after appliance 1 (standpipe): -20.0 psi"
+  expect outcome("standpipe up 300 ladderpipe down 270 fog150", tables)
     == "L1 works out below zero pressure after height change 1 (up 300 ft): -10.0 psi"
+  expect outcome("standpipe 50x3 wye(fog150, siamese ladderpipe down 240 fog150)", tables)
+    == "L1.2 works out below zero pressure after appliance 2 (ladderpipe): -20.0 psi"
+}
+
+test "the pressure doesn't count after any of several appliances that follow a hose or legs" {
+  expect answer_lines("50x3 standpipe ladderpipe down 260 fog150")[0]
+    == "Pump pressure: 20.9 psi at 150 gpm"
+  expect answer_lines("[2 of 200x3] standpipe ladderpipe down 260 fog150")[0]
+    == "Pump pressure: 20.9 psi at 150 gpm"
 }
 
 // The lessons that get a page.

@@ -45,6 +45,8 @@ expect_refusal "$(repeat 60000 'y(')" 'nested more than 100 deep'
 expect_refusal "$(repeat 120000 '[')" 'a leg has only hoses'
 expect_refusal "$(repeat 15000 '50x2 +1 ')-101 n" \
   'L1 works out below zero pressure after height change 15000 (up 1 ft): -0.5 psi'
+expect_refusal "$(repeat 60000 's ')-101 n" \
+  'L1 works out below zero pressure after appliance 60000 (s): -0.5 psi'
 expect_refusal "$(repeat 100 'y(')$(repeat 17999 '50x2 n,')-101 n$(repeat 100 ')')" \
   "L$(repeat 100 '1.')18000 works out below zero pressure at its start: -0.5 psi"
 
