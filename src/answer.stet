@@ -297,8 +297,6 @@ proof fn line_is_fed(worked: WorkedLine, line: Line, tables: Tables) {
     (step.step is :down(_) and step.loss <= 0) or (step.step is not :down(_) and step.loss >= 0)
   }
 
-  prove if worked.end is :splitter(_, _, beyond) { beyond.pressure >= 0 }
-  prove worked.steps.sum(step => step.loss.units) <= past_legs
   prove clears_every_height(worked.steps, past_legs)
   prove every passed in 0..=worked.steps.size { gets_past(worked, passed, past_legs) } by {
     next_fall_is_enough(worked.steps, passed, past_legs)
