@@ -1,14 +1,7 @@
 # Notes
 
 ## Open questions about the spec
-The ticket on counts asks LAYOUT to write like lines once, however they were typed. In two cases that
-would break rule 7 below, so the rule is kept.
-- **Should like lines or legs that aren't next to each other share a count?** They don't. Writing
-  `A, B, A` as `2 of A, B` would swap L2 and L3. It would renumber legs too, and could change their
-  shares, since a tie goes to the first leg.
-- **Should LAYOUT use counts when it has more than 1,000 parts?** It doesn't, and is written out in
-  full, since with a count it would be refused when it's typed back in. Those are LAYOUT's own parts,
-  after joining.
+None.
 
 ## Rules that must always hold
 1. The flow in a hose is the sum of the nozzles beyond it. A line's legs count as one hose, so their
@@ -20,8 +13,9 @@ would break rule 7 below, so the rule is kept.
 6. The equipment list is just what it takes to build the layout.
 7. The normalized line describes the same layout, and so gives the same exercise.
 8. A layout is refused as below zero just when the pressure is below zero at the start of a line,
-   after any throttle on it, or after a height change. So no page gives a pump or throttle setting
-   below zero.
+   after any throttle on it, after a height change, or after an appliance with no hose or legs
+   between it and the previous height change in its line, or the line's start if there's none. So no
+   page gives a pump or throttle setting below zero.
 9. No other way to deal a line's portions among its legs makes the greatest unrounded leg loss
    smaller.
 
@@ -30,7 +24,6 @@ would break rule 7 below, so the rule is kept.
 - A number has at most 9 decimal places. A number or a result above about 9.2 billion is refused.
 - A layout whose flows or losses are too large to work out is refused for that, and not as below
   zero. A pressure partway along a line may be of any size, since the page doesn't print it.
-- A refusal numbers a height change from the start of its own line, after like steps are joined.
 - Lengths, heights, diameters, flows and nozzle pressures have to be more than 0.
 - Each friction loss and height change is rounded and then added, so that a student can check every
   sum. Those printed figures decide which branch sets the pressure, even in a near tie that exact
@@ -50,7 +43,7 @@ would break rule 7 below, so the rule is kept.
 - The pump has as many outlets as its lines and their legs need.
 - A leg whose share is 0 is still laid, listed and shown. If some legs have no friction at all, the
   first of those takes the whole flow.
-- A line may have no hose, and may climb further than its hose is long, as with a standpipe.
+- A line may have no hose.
 - If branches tie, they all set the pressure.
 - An excess that several branches share is throttled once, on the line that feeds them all.
 - The equipment list has hoses, splitters, appliances and then nozzles, each in the tables' order.

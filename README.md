@@ -103,16 +103,30 @@ to give the same exercise when it's typed back in, so there are two exceptions:
 
 ## Layouts that work out below zero
 A height change happens along the hose written before it, back to the previous height change or the
-start of its line. So the pressure counts at just these places: where each line starts, after any
-throttle on it, and after each height change. Those pressures come from the rounded figures that the
-page would print, after like steps are joined, with the pump and the throttles set as the answer
-would say.
+start of its line. So the pressure counts at just these places:
+- where each line starts, after any throttle on it
+- after each height change
+- just after an appliance, if no hose or legs lie between it and the previous height change in its
+  line, or the line's start if there's none. Other appliances may lie between.
+
+Those pressures come from the rounded figures that the page would print, after like steps are
+joined, with the pump and the throttles set as the answer would say.
 
 If any is below zero, the layout is refused with exit code 1, and no page. Exactly zero is allowed,
 and a mistake in the shorthand is reported first. The message gives the first such place in the
 first such line, in the order of STEP 1. For `400x2.5 up 300 300x2.5 down 290 fog250`, it's:
 
     hoselay: L1 works out below zero pressure after height change 1 (up 300 ft): -7.5 psi
+
+Height changes and appliances are each numbered from 1 in their own line, and every appliance has a
+number, whether or not the pressure counts after it. For
+`100x3 up 10 standpipe 300x3 down 230 fog150`, the message is:
+
+    hoselay: L1 works out below zero pressure after appliance 1 (standpipe): -9.6 psi
+
+The pressure isn't checked along or after a hose or legs, or after any other appliance, since a fall
+that's written later may happen along that hose. So `[2 of 600x2.5] siamese down 200 tip1-1/2` gets
+a page, though its rows, taken in order, come to -20.0 psi after the siamese.
 
 The program never raises the pump pressure to clear a crest, or throttles at a nozzle. So it refuses
 a layout that a crew could only pump in one of those ways.
@@ -134,6 +148,12 @@ any appliance has several inlets. The others are repeated for each piece of equi
 | `appliance siamese inlets 2 loss 10 above 350` | Its loss counts as a splitter's does, by the line's whole flow. |
 | `nozzle fog150 flow 150 pressure 100` | What the nozzle is rated for. |
 
+## What's left to the instructor
+- A line may climb further than its hose is long, as inside a building. So a slip such as
+  `50x3 up 5000 fog150` gets a page.
+- The tables give no highest pressure, so the instructor judges whether an answer is practical.
+- Tables needn't end with a newline, so a file that's cut short may go unnoticed.
+
 ## What's proved, and what's tested
 These are proved for any tables, and for every layout that gets an answer:
 - **Flows.** The flow in each hose is the sum of the nozzles beyond it. A line's legs count as one
@@ -150,9 +170,10 @@ These are proved for any tables, and for every layout that gets an answer:
   tie the highest demand may not be the one that exact figures would give.
 - **Throttles.** With the pump and just the listed throttles set, those losses leave every nozzle
   exactly its rated pressure. Each throttle is on one of the layout's lines, and lowers the pressure
-  to what that line needs. The water gets into each line and past each height change without going
-  below zero, and neither the pump nor a throttle is set below zero. Elsewhere, such as just after
-  an appliance, the pressure isn't checked, and may work out below zero.
+  to what that line needs. Neither the pump nor a throttle is set below zero.
+- **Pressure along the way.** It isn't below zero at any place where it counts. Elsewhere, the
+  losses taken in order can come to below zero only if the line's next height change is a fall, and
+  by no more than that fall gives back.
 - **The answer's sentences.** There's one for every throttle, however small, and one for each branch
   with no excess and for no other branch.
 - **Equipment.** The list has every item that the layout uses, once, with its count, and nothing
@@ -167,9 +188,9 @@ These are proved for any tables, and for every layout that gets an answer:
   limit falls at exactly 1,000, counted before joining, is only tested.
 
 It's also proved that a layout is refused as below zero just when the pressure is below zero at the
-start of a line or after a height change. The line, the place and the pressure that go into the
-message are those of the first such place. This leaves out a layout whose flows or losses are too
-large to work out.
+start of a line, after a height change, or after an appliance where it counts. The line, the place
+and the pressure that go into the message are those of the first such place. This leaves out a
+layout whose flows or losses are too large to work out.
 
 The proofs start from the tables and the layout as they were read, and stop at figures and lists.
 So these are only tested:
@@ -178,7 +199,7 @@ So these are only tested:
 - that a layout with counts gets the page that it would with its copies written out
 - that LAYOUT has the right counts, and gives the same page when it's typed back in
 - the words, labels and figures in each printed row and sentence, and that each one reaches the page
-- the error messages and the exit codes
+- the error messages, including how they number and name a place, and the exit codes
 - that the shares are found promptly, and that too many parts are refused promptly
 
 For generated academies, each with its own units and tables, the tests compare each refusal's
