@@ -2,9 +2,10 @@
 import server/scenarios { CommandResult, run_command, start_command, write_file }
 import ./academies
 import ./model
-import ./samples
+import ./samples { us_with }
 
-fn with_tool(scene: fn()) {
+// Runs `scene` on a machine that has the files us, metric and bad.
+pub fn with_tool(scene: fn()) {
   files: [(Str, [u8]); 3] = [
     ("us", samples.us_file),
     ("metric", samples.metric_file),
@@ -60,10 +61,20 @@ test "a layout that can't be pumped is refused" with scenarios {
 }
 
 test "a mistake in the shorthand is reported ahead of a line that's below zero" with scenarios {
+  (hose, length) = each(("75x3", 75), ("25x3 25x3", 25))
   with_tool(() => {
-    run = run_command("-t us 'down 220 fog150, 75x3 fog150'")
-    expect run.exit_code == 1
-    expect run.stderr.starts_with("hoselay: 75 ft isn't a whole number")
+    run = run_command("-t us 'down 220 fog150, {hose} fog150'")
+    expect (run.exit_code, run.stdout) == (1, "")
+    expect run.stderr.starts_with(
+      "hoselay: {length} ft isn't a whole number of 50 ft sections of 3 in hose\n"
+    )
+  })
+}
+
+test "a loss that's too large is reported ahead of a line that's below zero" with scenarios {
+  with_tool(() => {
+    expect run_command("-t us 'down 220 fog150, 9000000000x1.5 tip1-1/2'")
+      == CommandResult { exit_code: 1, stderr: "hoselay: a figure comes to more than 9 billion\n" }
   })
 }
 
@@ -309,9 +320,6 @@ test "the pressure doesn't count after an appliance that follows a hose" with sc
     }
   })
 }
-
-// The US tables, with one change.
-fn us_with(before: Str, after: Str) -> Text { samples.us_file.utf8_lossy().replace(before, after) }
 
 fn us_with_triamese() -> Text {
   triamese = "appliance triamese inlets 3 loss 10 above 350\nappliance standpipe"

@@ -11,3 +11,6 @@ fn parsed(file: [u8]) -> Tables {
 
 pub fn us() -> Tables { parsed(us_file) }
 pub fn metric() -> Tables { parsed(metric_file) }
+
+// The text of the US tables, with one change.
+pub fn us_with(before: Str, after: Str) -> Text { us_file.utf8_lossy().replace(before, after) }

@@ -49,6 +49,9 @@ test "a section needn't be a whole number of units" {
 test "equipment has to be in the tables" {
   expect refusal("50x2 fog150") == "4: the tables have no 2 in hose, only 1.5, 1.75, 2.5, 3, 4, 5"
   expect refusal("50x3 upper").starts_with("6: the tables have no 'upper', only wye, thief, ")
+  expect refusal("200x2.5 fog175")
+    == "9: the tables have no 'fog175', only wye, thief, manifold, siamese, standpipe, ladderpipe,"
+      + " fog125, fog150, fog250, tip7/8, tip15/16, tip1-1/8, tip1-1/2"
 }
 
 // The US tables, with one more nozzle.

@@ -72,6 +72,11 @@ test "nothing can be given twice" {
   expect verdict(entries + ["share 1", "share 1"]) == "line 8: 'share' is given twice"
 }
 
+test "a name that's given twice is reported ahead of a wrong figure in its entry" {
+  expect verdict(entries + ["splitter wye outlets 2 loss 0", "appliance WYE inlets 0 loss 5"])
+    == "line 8: the name 'wye' is given twice"
+}
+
 test "a share is needed just if an appliance has several inlets" {
   single: Text = "appliance pipe inlets 1 loss 0"
   double: Text = "appliance s inlets 2 loss 0"
