@@ -5,8 +5,8 @@ import ./answer { Answer, Branch }
 import ./equipment
 import ./layout { Hose, Lines, Step }
 import ./losses
+import ./normalizing
 import ./pressures { BelowZero }
-import ./shorthand
 import ./tables { HoseSize, Tables }
 import ./throttles { Throttle }
 import ./working { Supply, WorkedLine, WorkedStep }
@@ -15,7 +15,7 @@ pub fn exercise(lines: Lines, tables: Tables) -> Text {
   solved = answer.solve(lines, tables)
   listed = list_lines(solved.pump, [], "pump")
   [
-    section("LAYOUT", shorthand.normalized(lines)),
+    section("LAYOUT", normalizing.normalized(lines)),
     section("EQUIPMENT", equipment_list(lines, tables)),
     section("STEP 1. Add up the nozzles beyond each line", flows(solved.pump, listed, tables)),
     section("STEP 2. Find the pressure lost in each line", line_losses(listed, tables)),

@@ -2,6 +2,7 @@ import scan
 import ./academies
 import ./model { unpadded }
 import ./samples
+import ./shorthand
 import ./tables_file
 
 const nested =
@@ -112,7 +113,7 @@ test "with any academy's tables, the normalized line gives the same exercise" (s
     normalized = if model.refusal(lesson) is none {
       page.lines()[1]
     } else {
-      shorthand.normalized(shorthand.parse(lesson.layout_text(), tables))
+      normalizing.normalized(shorthand.parse(lesson.layout_text(), tables))
     }
 
     expect shorthand.parse(normalized, tables) == shorthand.parse(lesson.layout_text(), tables)
@@ -320,7 +321,7 @@ test "the normalized line keeps every digit of any figure" (figures: [Billionths
     "hose {diameter} coefficient 0 section 0.000000001",
     "nozzle n flow 1 pressure 1",
   ])
-  line = shorthand.normalized(shorthand.parse("{length}x{diameter} +{climb} -{fall} n", tables))
+  line = normalizing.normalized(shorthand.parse("{length}x{diameter} +{climb} -{fall} n", tables))
   expect line
     == "{length.without_trailing_zeros()}x{diameter.without_trailing_zeros()}"
       + " up {climb.without_trailing_zeros()} down {fall.without_trailing_zeros()} n"

@@ -1,4 +1,4 @@
-// Reads and writes the one-line shorthand for a layout.
+// Reads the one-line shorthand for a layout.
 //
 //     lines = [ count ] line { "," [ count ] line }
 //     line  = [ legs APPLIANCE ] { step } ( NOZZLE | SPLITTER "(" lines ")" )
@@ -14,6 +14,7 @@ import ./layout {
   End, Hose, Leg, Line, Lines, Step, add_hose, add_step, end_parts, is_buildable, is_buildable_end,
   is_stocked, is_stocked_leg, line_parts,
 }
+import ./scanning { eat, eat_keyword, expect_word_end, next_key, next_offset, parse_number, peek }
 import ./tables { Appliance, Splitter, Tables, is_name_char, name_key }
 
 // No real layout comes near this. It keeps a runaway line from overflowing the stack.
@@ -34,47 +35,6 @@ pub fn parse(text: Str, tables: Tables) -> Lines {
   if peek(edit input) is not none { fail input.error("expected ',' or the end of the layout") }
   lines
 }
-
-// Writes the normalized line, which `parse` reads as the same layout.
-pub fn normalized(lines: [Line]) -> Text {
-  // With a count, a larger layout would be refused when it's read back.
-  normalized_lines(lines, uses_counts: layout.count_parts(lines) <= max_parts)
-}
-
-fn normalized_lines(lines: [Line], uses_counts: Bool) -> Text {
-  normalized_list(lines.map(line => normalized_line(line, uses_counts)), uses_counts)
-}
-
-// Like lines or legs share a count only if they're next to each other, since their order gives them
-// their numbers, and settles a tie between legs.
-fn normalized_list(items: [Text], uses_counts: Bool) -> Text {
-  if not uses_counts { return items.join(", ") }
-  runs = items.chunks_by(item => item)
-  runs.map(run => if run.size == 1 { run[0] } else { "{run.size} of {run[0]}" }).join(", ")
-}
-
-fn normalized_line(line: Line, uses_counts: Bool) -> Text {
-  var words = line.steps.map(step => match step {
-    :hose(hose) => normalized_hose(hose)
-    :up(height) => "up {show(height)}"
-    :down(height) => "down {show(height)}"
-    :appliance(appliance) => appliance.name
-  })
-
-  if not line.legs.is_empty() {
-    legs = line.legs.map(leg => leg.map(normalized_hose).join(" "))
-    words.insert(0, "[{normalized_list(legs, uses_counts)}]")
-  }
-
-  words.push(match line.end {
-    :nozzle(nozzle) => nozzle.name
-    :splitter(splitter, lines) => "{splitter.name}({normalized_lines(lines, uses_counts)})"
-  })
-
-  words.join(" ")
-}
-
-fn normalized_hose(hose: Hose) -> Text { "{show(hose.length)}x{show(hose.size.diameter)}" }
 
 fn parse_lines(edit input: Scanner, edit tally: Tally, tables: Tables, depth: Int) -> Lines {
   claim if succeeds {
@@ -341,47 +301,4 @@ fn parse_end(edit input: Scanner, edit tally: Tally, tables: Tables, depth: Int)
   }
 
   :splitter(splitter, lines)
-}
-
-fn parse_number(edit input: Scanner, what: Str) -> Positive {
-  start = next_offset(edit input)
-  digits = input.eat_while(amounts.number_chars)
-  if digits.is_empty() { fail input.error("expected {what}") }
-  amounts.read_positive(digits, what) catch e { fail input.error_at(start, e.message) }
-}
-
-// Without this, the diameter in 100x2-1/2 would be read as 2, and then a fall of 1.
-fn expect_word_end(input: Scanner) {
-  if input.peek() is some(char) and (is_name_char(char) or char == '+') {
-    fail input.error("expected a space here: a number has only digits and a point, and no unit")
-  }
-}
-
-// The helpers below skip Unicode's spaces too, which a line pasted from a handout may have.
-fn next_offset(edit input: Scanner) -> Size {
-  _ = input.eat_chars_while(char => char.is_space())
-  input.offset()
-}
-
-fn peek(edit input: Scanner) -> Char? {
-  _ = next_offset(edit input)
-  input.peek()
-}
-
-fn eat(edit input: Scanner, symbol: Str) -> Bool {
-  _ = next_offset(edit input)
-  input.eat(symbol)
-}
-
-fn eat_keyword(edit input: Scanner, keyword: Str) -> Bool {
-  var ahead = input
-  if next_key(edit ahead) != keyword { return false }
-  input = ahead
-  true
-}
-
-// Reads a name, and returns its key.
-fn next_key(edit input: Scanner) -> Text {
-  _ = next_offset(edit input)
-  name_key(input.eat_chars_while(is_name_char))
 }
