@@ -21,15 +21,19 @@ pub fn eat(edit input: Scanner, symbol: Str) -> Bool {
 
 pub fn eat_keyword(edit input: Scanner, keyword: Str) -> Bool {
   var ahead = input
-  if next_key(edit ahead) != keyword { return false }
+  if next_name(edit ahead).key != keyword { return false }
   input = ahead
   true
 }
 
-// Reads a name, and returns its key.
-pub fn next_key(edit input: Scanner) -> Text {
-  _ = next_offset(edit input)
-  name_key(input.eat_chars_while(is_name_char))
+// A name as it was typed, with the key that it's looked up by, and the offset where it starts.
+pub data Name { typed: Str, key: Text, start: Size }
+
+// The name is empty if something else comes next.
+pub fn next_name(edit input: Scanner) -> Name {
+  start = next_offset(edit input)
+  typed = input.eat_chars_while(is_name_char)
+  Name { typed, key: name_key(typed), start }
 }
 
 pub fn parse_number(edit input: Scanner, what: Str) -> Positive {

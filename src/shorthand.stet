@@ -14,8 +14,10 @@ import ./layout {
   End, Hose, Leg, Line, Lines, Step, add_hose, add_step, end_parts, is_buildable, is_buildable_end,
   is_stocked, is_stocked_leg, line_parts,
 }
-import ./scanning { eat, eat_keyword, expect_word_end, next_key, next_offset, parse_number, peek }
-import ./tables { Appliance, Splitter, Tables, is_name_char, name_key }
+import ./scanning {
+  Name, eat, eat_keyword, expect_word_end, next_name, next_offset, parse_number, peek,
+}
+import ./tables { Appliance, Splitter, Tables, find_by_key }
 
 // No real layout comes near this. It keeps a runaway line from overflowing the stack.
 pub const max_nesting = 100
@@ -217,8 +219,7 @@ fn parse_appliance(edit input: Scanner, tables: Tables) -> Appliance? {
   claim if result is some(appliance) { tables.appliances.has(appliance) }
 
   var ahead = input
-  key = next_key(edit ahead)
-  appliance = try tables.appliances.first_where(each => name_key(each.name) == key)
+  appliance = try find_by_key(tables.appliances, next_name(edit ahead).key)
   input = ahead
   appliance
 }
@@ -264,41 +265,51 @@ fn parse_end(edit input: Scanner, edit tally: Tally, tables: Tables, depth: Int)
   claim if succeeds { tally.parts >= (old tally).parts + end_parts(result) }
   claim if succeeds and ((old tally).has_count or parse_count returned some(_)) { tally.has_count }
 
-  start = next_offset(edit input)
-  name = input.eat_chars_while(is_name_char)
-  if name.is_empty() {
-    appliance = if tables.appliances.is_empty() { "" } else { ", an appliance" }
-    fail input.error("expected a hose, a height change{appliance}, a splitter or a nozzle")
-  }
-
+  name = next_name(edit input)
+  if name.typed.is_empty() { fail unfinished_line(input, tables) }
   tally.parts += 1
-  key = name_key(name)
-  if tables.nozzles.first_where(each => name_key(each.name) == key) is some(nozzle) {
-    return :nozzle(nozzle)
-  }
+  if find_by_key(tables.nozzles, name.key) is some(nozzle) { return :nozzle(nozzle) }
 
-  splitter = tables.splitters.first_where(each => name_key(each.name) == key) else {
-    known = tables.splitters.map(each => each.name)
-      + tables.appliances.map(each => each.name)
-      + tables.nozzles.map(each => each.name)
-    fail input.error_at(start, "the tables have no '{name}', only {known.join(", ")}")
-  }
+  splitter = find_by_key(tables.splitters, name.key) else fail unknown_name(input, name, tables)
+  lines = parse_lines_beyond(edit input, edit tally, tables, name, depth)
+  check_outlets(input, name, splitter, lines)
+  :splitter(splitter, lines)
+}
 
+fn unfinished_line(input: Scanner, tables: Tables) -> ParseError {
+  appliance = if tables.appliances.is_empty() { "" } else { ", an appliance" }
+  input.error("expected a hose, a height change{appliance}, a splitter or a nozzle")
+}
+
+fn unknown_name(input: Scanner, name: Name, tables: Tables) -> ParseError {
+  input.error_at(name.start, "the tables have no '{name.typed}', only {tables.names().join(", ")}")
+}
+
+// Reads the lines that leave a splitter, which has `depth` others between it and the pump.
+fn parse_lines_beyond(
+  edit input: Scanner,
+  edit tally: Tally,
+  tables: Tables,
+  splitter: Name,
+  depth: Int,
+) -> Lines {
   if depth == max_nesting {
-    fail input.error_at(start, "splitters can't be nested more than {max_nesting} deep")
+    fail input.error_at(splitter.start, "splitters can't be nested more than {max_nesting} deep")
   }
 
   if not eat(edit input, "(") {
-    fail input.error("expected '(' and the lines that leave {name}")
+    fail input.error("expected '(' and the lines that leave {splitter.typed}")
   }
 
   lines = parse_lines(edit input, edit tally, tables, depth + 1)
   if not eat(edit input, ")") { fail input.error("expected ',' or ')'") }
+  lines
+}
+
+fn check_outlets(input: Scanner, name: Name, splitter: Splitter, lines: [Line]) {
   taken = lines.sum(line => line.outlets())
   if taken > splitter.outlets {
     takers = if taken == lines.size { "{taken} lines" } else { "its lines and legs need {taken}" }
-    fail input.error_at(start, "{name} has {splitter.outlets} outlets, but {takers}")
+    fail input.error_at(name.start, "{name.typed} has {splitter.outlets} outlets, but {takers}")
   }
-
-  :splitter(splitter, lines)
 }

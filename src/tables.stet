@@ -34,6 +34,31 @@ pub data Tables {
   nozzles: List<Nozzle>,
 }
 
+// The splitters, appliances and nozzles, which share one set of names.
+pub trait Named { name(self) -> Str }
+
+pub Splitter is Named {
+  fn name(self) -> Str { @name }
+}
+
+pub Appliance is Named {
+  fn name(self) -> Str { @name }
+}
+
+pub Nozzle is Named {
+  fn name(self) -> Str { @name }
+}
+
+pub fn find_by_key<T: Named>(entries: [T], key: Str) -> read T? {
+  entries.first_where(entry => name_key(entry.name()) == key)
+}
+
+pub fn Tables.names(self) -> List<Text> {
+  @splitters.map(each => each.name)
+    + @appliances.map(each => each.name)
+    + @nozzles.map(each => each.name)
+}
+
 // Names are the same in upper and lower case. Turkish pairs i with İ and ı with I, so all four
 // count as one letter.
 pub fn name_key(name: Str) -> Text {
