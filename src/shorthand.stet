@@ -9,7 +9,7 @@
 //     count = DIGITS " " "of"
 import scan { ParseError, Scanner }
 import ./amounts { Positive, show }
-import ./counts { Count, Tally, max_parts }
+import ./counts { Tally, misses_no_count }
 import ./layout {
   End, Hose, Leg, Line, Lines, Step, add_hose, add_step, end_parts, is_buildable, is_buildable_end,
   is_stocked, is_stocked_leg, line_parts,
@@ -28,7 +28,7 @@ pub fn parse(text: Str, tables: Tables) -> Lines {
   }
 
   // Counts never make a layout of over 1,000 parts.
-  claim if succeeds and parse_count returned some(_) {
+  claim if succeeds and counts.parse_count returned some(_) {
     result.sum(line => line_parts(line)) <= 1000
   }
 
@@ -43,19 +43,19 @@ fn parse_lines(edit input: Scanner, edit tally: Tally, tables: Tables, depth: In
     every line in result { is_buildable(line, tables) }
   }
 
+  // The tally has every part of every copy, and also those that joining has removed.
   claim if succeeds {
     tally.parts >= (old tally).parts + result.sum(line => line_parts(line))
   }
 
-  claim if succeeds and ((old tally).has_count or parse_count returned some(_)) { tally.has_count }
+  claim if succeeds { misses_no_count(old tally, tally) }
   claim if succeeds { not tally.is_over_limit() }
 
   var lines = List<Line>()
   while lines.is_empty() or eat(edit input, ",") {
-    // The tally has every part of every copy, and also those that joining has removed.
     invariant tally.parts >= (old tally).parts + lines.sum(line => line_parts(line))
 
-    copies = parse_copies(
+    copies = counts.parse_copies(
       edit input,
       edit tally,
       (edit rest, edit one) => parse_line(edit rest, edit one, tables, depth),
@@ -66,69 +66,34 @@ fn parse_lines(edit input: Scanner, edit tally: Tally, tables: Tables, depth: In
   lines
 }
 
-// Reads a line or a leg, with any count before it, and returns the copies that it stands for.
-inline fn parse_copies<T: Copy, E>(
-  edit input: Scanner,
-  edit tally: Tally,
-  parse_item: fn(edit Scanner, edit Tally) -> T fails E,
-) -> List<T> {
-  start = next_offset(edit input)
-  count = parse_count(edit input)
-  var one = Tally {}
-  item = parse_item(edit input, edit one)
-
-  // Nested counts multiply, so the limit is checked before any copy is made.
-  tally.add(one, count)
-  if tally.is_over_limit() { fail too_many_parts(input, start) }
-  if count is some(copies) { List.filled(copies, item) } else { [item] }
-}
-
-// Returns none, and consumes only spaces, if what comes next isn't a number and "of".
-fn parse_count(edit input: Scanner) -> Count? {
-  start = next_offset(edit input)
-  digits = try eat_count(edit input)
-  if digits.has('.') or digits.bytes.all(digit => digit == '0') {
-    fail input.error_at(start, "a count must be a whole number from 1, in digits alone")
-  }
-
-  if digits.parse_digits(10) is some(number) and Count.of(number) is some(count) { return count }
-  fail too_many_parts(input, start)
-}
-
-// Consumes a number, a space and "of", if they come next, and returns the number as it's written.
-fn eat_count(edit input: Scanner) -> Text? {
-  var ahead = input
-  digits = ahead.eat_while(amounts.number_chars)
-  has_space = ahead.peek() is some(char) and char.is_space()
-  if digits.is_empty() or not has_space or not eat_keyword(edit ahead, "of") { return none }
-  input = ahead
-  digits
-}
-
-fn too_many_parts(input: Scanner, start: Size) -> ParseError {
-  limit = max_parts.with_commas()
-  input.error_at(start, "too many parts: a layout with a count may stand for at most {limit}")
-}
-
 fn parse_line(edit input: Scanner, edit tally: Tally, tables: Tables, depth: Int) -> Line {
   claim if succeeds { is_buildable(result, tables) }
   claim if succeeds { tally.parts >= (old tally).parts + line_parts(result) }
-  claim if succeeds and ((old tally).has_count or parse_count returned some(_)) { tally.has_count }
+  claim if succeeds { misses_no_count(old tally, tally) }
 
   legs = parse_legs(edit input, edit tally, tables)
+  (steps, typed_steps) = parse_steps(edit input, tables, legs.size)
+  if peek(edit input) == '[' { fail input.error("legs can only be at the start of a line") }
+
+  // The end is a part too. It's added now, since the limit is checked as each line beyond it ends.
+  tally.parts += typed_steps + 1
+  Line { legs, steps, end: parse_end(edit input, edit tally, tables, depth) }
+}
+
+// Returns the steps after joining, and how many were typed.
+fn parse_steps(edit input: Scanner, tables: Tables, leg_count: Size) -> (List<Step>, Size) {
   var steps = List<Step>()
-  if not legs.is_empty() {
-    steps.push(:appliance(parse_joining_appliance(edit input, tables, legs.size)))
-    tally.parts += 1
+  if leg_count > 0 {
+    steps.push(:appliance(parse_joining_appliance(edit input, tables, leg_count)))
   }
 
+  var typed: Size = steps.size
   while parse_step(edit input, tables) is some(step) {
     add_step(edit steps, step)
-    tally.parts += 1
+    typed += 1
   }
 
-  if peek(edit input) == '[' { fail input.error("legs can only be at the start of a line") }
-  Line { legs, steps, end: parse_end(edit input, edit tally, tables, depth) }
+  (steps, typed)
 }
 
 // Returns no legs, and consumes only spaces, if what comes next isn't a bracket.
@@ -141,7 +106,7 @@ fn parse_legs(edit input: Scanner, edit tally: Tally, tables: Tables) -> List<Le
     tally.parts >= (old tally).parts + result.sum(leg => leg.size)
   }
 
-  claim if succeeds and ((old tally).has_count or parse_count returned some(_)) { tally.has_count }
+  claim if succeeds { misses_no_count(old tally, tally) }
 
   start = next_offset(edit input)
   if not eat(edit input, "[") { return [] }
@@ -150,7 +115,7 @@ fn parse_legs(edit input: Scanner, edit tally: Tally, tables: Tables) -> List<Le
   while legs.is_empty() or eat(edit input, ",") {
     invariant tally.parts >= (old tally).parts + legs.sum(leg => leg.size)
 
-    copies = parse_copies(
+    copies = counts.parse_copies(
       edit input,
       edit tally,
       (edit rest, edit one) => parse_leg(edit rest, edit one, tables),
@@ -174,13 +139,13 @@ fn parse_leg(edit input: Scanner, edit tally: Tally, tables: Tables) -> Leg {
   claim if succeeds { tally.parts >= (old tally).parts + result.size }
 
   if not is_at_hose(edit input) { fail input.error("expected a hose: a leg has only hoses") }
-  var leg: Leg = [parse_hose(edit input, tables)]
-  tally.parts += 1
+  var leg: Leg = [parse_hose(edit input, tables)], typed: Size = 1
   while is_at_hose(edit input) {
     add_hose(edit leg, parse_hose(edit input, tables))
-    tally.parts += 1
+    typed += 1
   }
 
+  tally.parts += typed
   leg
 }
 
@@ -234,10 +199,7 @@ fn parse_hose(edit input: Scanner, tables: Tables) -> Hose {
   claim if succeeds { tables.hoses.has(result.size) }
 
   start = input.offset()
-  if eat_count(edit input) is not none {
-    fail input.error_at(start, "a count can only be at the start of a line or a leg, and only once")
-  }
-
+  counts.expect_no_count(input)
   length = parse_number(edit input, "the length")
   if not (eat(edit input, "x") or eat(edit input, "X") or eat(edit input, "×")) {
     fail input.error("expected 'x' and a diameter after the length")
@@ -262,12 +224,13 @@ fn parse_hose(edit input: Scanner, tables: Tables) -> Hose {
 
 fn parse_end(edit input: Scanner, edit tally: Tally, tables: Tables, depth: Int) -> End {
   claim if succeeds { is_buildable_end(result, tables) }
-  claim if succeeds { tally.parts >= (old tally).parts + end_parts(result) }
-  claim if succeeds and ((old tally).has_count or parse_count returned some(_)) { tally.has_count }
+
+  // This end's own part is in the tally already.
+  claim if succeeds { tally.parts >= (old tally).parts + end_parts(result) - 1 }
+  claim if succeeds { misses_no_count(old tally, tally) }
 
   name = next_name(edit input)
   if name.typed.is_empty() { fail unfinished_line(input, tables) }
-  tally.parts += 1
   if find_by_key(tables.nozzles, name.key) is some(nozzle) { return :nozzle(nozzle) }
 
   splitter = find_by_key(tables.splitters, name.key) else fail unknown_name(input, name, tables)
