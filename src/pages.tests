@@ -13,6 +13,19 @@ fn expect_page(name: Str, layout: Str, tables: Str = samples.us_file.utf8_lossy(
   })
 }
 
+fn us_with_triamese() -> Text {
+  triamese = "appliance triamese inlets 3 loss 10 above 350\nappliance standpipe"
+  us_with("appliance standpipe", triamese)
+}
+
+// Branches and appliances.
+
+test "a nested layout is worked as it was by hand" with scenarios {
+  layout =
+    "200x3 wye(150x1.75 fog150, 100x2.5 +20 wye(100x1.5 -40 fog125, tip7/8)), 200x1.75 fog150"
+  expect_page("nested", layout)
+}
+
 test "a metric page rounds each half step away from zero" with scenarios {
   layout = "-2.55 60x65 wye(30x45 up 3.25 fog475, 45x38 fog360)"
   expect_page("metric", layout, samples.metric_file.utf8_lossy())
@@ -23,6 +36,10 @@ test "branches that tie may have throttled ones between them" with scenarios {
     "tie_around_throttles",
     "200x4 thief(150x1.75 fog150, 100x2.5 wye(100x1.75 tip7/8, 50x1.75 tip7/8), 150x1.75 fog150)",
   )
+}
+
+test "an appliance is a step in its line" with scenarios {
+  expect_page("appliance", "50x3 100x3 standpipe 50x3 up 40 100x1.75 fog150")
 }
 
 test "a loss counts only over its threshold, and 'above 0' is no threshold" with scenarios {
@@ -36,7 +53,60 @@ test "a loss counts only over its threshold, and 'above 0' is no threshold" with
   expect_page("thresholds", layout, "{samples.us_file.utf8_lossy()}{entries}")
 }
 
+// Legs.
+
+test "twin lines feed a standpipe" with scenarios {
+  layout = "[150x3,100x2.5 50X2.5]STANDPIPE +100 wye(150x1.75 fog150, 100x1.75 tip7/8)"
+  expect_page("twin_lines", layout)
+}
+
+test "a line with legs is throttled as one" with scenarios {
+  layout = "[300x2.5, 300x2.5] siamese 100x4 ladderpipe up 65 tip1-1/2,"
+    + " [200x2.5, 200x2.5, 200x2.5] triamese fog250"
+  expect_page("throttled_legs", layout, us_with_triamese())
+}
+
+test "legs may leave a splitter, and have several hoses" with scenarios {
+  layout = "200x4 thief([200x2.5, 100x3 100x2.5] siamese tip1-1/8, 200x1.75 fog150)"
+  expect_page("legs_from_splitter", layout, us_with("share 0.1", "share 10"))
+}
+
 test "a leg whose share is 0 is still listed and shown" with scenarios {
   layout = "[600x1.5, 100x4] siamese fog250, fog150"
   expect_page("idle_leg", layout, us_with("share 0.1", "share 100"))
+}
+
+// Counts.
+
+test "each copy that a count stands for has its own equipment and rows" with scenarios {
+  expect_page("counts", "[2 of 300x2.5] siamese wye(2 of 150x1.75 fog150)")
+}
+
+test "LAYOUT has a count even if none was typed" with scenarios {
+  layout = "200x3 thief(100x1.75 50x1.75 FOG150, 150X1.75 fog150, 200x2.5 fog250)"
+  expect_page("untyped_count", layout)
+}
+
+test "a line with a count may have counts of its own" with scenarios {
+  layout = "2 OF 200x3 wye(1 of 100x1.75 +20 fog125, 100x1.75 up 20 fog125),"
+    + " 1 of [2 of 300x2.5, 300x3] triamese tip1-1/2"
+  expect_page("nested_counts", layout, us_with_triamese())
+}
+
+// Layouts that come near to being refused as below zero.
+
+test "a hose down a hillside gets its page" with scenarios {
+  expect_page("hillside", "400x1.75 down 120 tip7/8")
+}
+
+test "exactly zero after an appliance is answered" with scenarios {
+  expect_page("zero_after_appliance", "100x3 up 10 standpipe 300x3 down 210.8 fog150")
+}
+
+test "the pressure doesn't count after the appliance that legs go into" with scenarios {
+  expect_page("appliance_after_legs", "[2 of 600x2.5] siamese down 200 tip1-1/2")
+}
+
+test "the pressure doesn't count after an appliance that follows a hose" with scenarios {
+  expect_page("appliance_after_hose", "100x2.5 up 10 600x2.5 standpipe 100x2.5 down 150 tip1-1/8")
 }

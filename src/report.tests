@@ -5,16 +5,7 @@ import ./samples
 import ./shorthand
 import ./tables_file
 
-const nested =
-  "200x3 wye(150x1.75 fog150, 100x2.5 +20 wye(100x1.5 -40 fog125, tip7/8)), 200x1.75 fog150"
-
-const nested_output: [u8] = embed "../test/nested.out"
-
 fn printed(text: Str, tables: Tables) -> Text { exercise(shorthand.parse(text, tables), tables) }
-
-test "a nested layout is worked as it was by hand" {
-  expect printed(nested, samples.us()) == nested_output.utf8_lossy()
-}
 
 test "the units and the decimal places come from the tables" {
   text = printed("60x45 up 3.5 fog475", samples.metric())
