@@ -139,7 +139,7 @@ test "legs need their inlets, their outlets and a share, and can't be below zero
     expect run_command("-t us '[400x2.5, 400x2.5] standpipe up 300 300x2.5 down 290 fog250'")
       == below_zero("L1", "after height change 1 (up 300 ft)", "-7.5 psi")
 
-    write_file("own", us_with("share 0.1", ""))
+    write_file("own", us_with("", in_place_of: "share 0.1"))
     expect run_command("-t own '200x2.5 fog250'")
       == CommandResult { exit_code: 2, stderr: "hoselay: own: a line is missing: share FLOW\n" }
   })

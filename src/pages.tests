@@ -15,7 +15,7 @@ fn expect_page(name: Str, layout: Str, tables: Str = samples.us_file.utf8_lossy(
 
 fn us_with_triamese() -> Text {
   triamese = "appliance triamese inlets 3 loss 10 above 350\nappliance standpipe"
-  us_with("appliance standpipe", triamese)
+  us_with(triamese, in_place_of: "appliance standpipe")
 }
 
 // Branches and appliances.
@@ -50,7 +50,7 @@ test "a loss counts only over its threshold, and 'above 0' is no threshold" with
     nozzle fog200 flow 200 pressure 75
     """
   layout = "100x3 siamese meter wye(eductor meter 100x1.75 fog150, gated(meter fog200))"
-  expect_page("thresholds", layout, "{samples.us_file.utf8_lossy()}{entries}")
+  expect_page("thresholds", layout, us_with(entries))
 }
 
 // Legs.
@@ -68,12 +68,12 @@ test "a line with legs is throttled as one" with scenarios {
 
 test "legs may leave a splitter, and have several hoses" with scenarios {
   layout = "200x4 thief([200x2.5, 100x3 100x2.5] siamese tip1-1/8, 200x1.75 fog150)"
-  expect_page("legs_from_splitter", layout, us_with("share 0.1", "share 10"))
+  expect_page("legs_from_splitter", layout, us_with("share 10", in_place_of: "share 0.1"))
 }
 
 test "a leg whose share is 0 is still listed and shown" with scenarios {
   layout = "[600x1.5, 100x4] siamese fog250, fog150"
-  expect_page("idle_leg", layout, us_with("share 0.1", "share 100"))
+  expect_page("idle_leg", layout, us_with("share 100", in_place_of: "share 0.1"))
 }
 
 // Counts.

@@ -1,11 +1,9 @@
 import scan
 import ./academies
+import ./exercises { amount, lines_under, outcome, printed, rows_under, tables_for }
 import ./model { unpadded }
-import ./samples
+import ./samples { Billionths, exact_tables, nine_places }
 import ./shorthand
-import ./tables_file
-
-fn printed(text: Str, tables: Tables) -> Text { exercise(shorthand.parse(text, tables), tables) }
 
 test "the units and the decimal places come from the tables" {
   text = printed("60x45 up 3.5 fog475", samples.metric())
@@ -16,18 +14,11 @@ test "the units and the decimal places come from the tables" {
 }
 
 test "a line that gains pressure is subtracted" {
-  expect printed("manifold(down 30 fog150)", samples.us())
-    .contains("100.0 + 10.0 - 15.0   95.0 psi")
-}
-
-fn answer_lines(text: Str) -> List<Text> {
-  whole = printed(text, samples.us())
-  (_, some(ending)) = whole.cut_text("ANSWER\n") else panic("there's no answer")
-  ending.lines().map(line => "{line.trim()}")
+  expect printed("manifold(down 30 fog150)").contains("100.0 + 10.0 - 15.0   95.0 psi")
 }
 
 test "branches that tie both set the pressure" {
-  expect answer_lines("wye(100x1.5 fog125, up 75 fog125)") == [
+  expect lines_under("ANSWER", printed("wye(100x1.5 fog125, up 75 fog125)")) == [
     "Pump pressure: 137.5 psi at 250 gpm",
     "Branch L1.1 (fog125) sets the pressure.",
     "Branch L1.2 (fog125) sets the pressure.",
@@ -36,59 +27,51 @@ test "branches that tie both set the pressure" {
 }
 
 test "an excess that two branches share is throttled once, before they part" {
-  expect answer_lines("wye(tip7/8, tip7/8), fog150") == [
+  expect lines_under("ANSWER", printed("wye(tip7/8, tip7/8), fog150")) == [
     "Pump pressure: 100.0 psi at 470 gpm",
     "Branch L2 (fog150) sets the pressure.",
     "Throttle L1 at the pump by 50.0 psi, down to 50.0 psi.",
   ]
 }
 
-// The page, or else why the layout is below zero.
-fn outcome(text: Str, tables: Tables) -> Text {
-  printed(text, tables) catch BelowZero(problem) { refusal(problem, tables) }
-}
-
 test "a pressure below zero is refused, at the pump or on a crest" {
-  tables = samples.us()
   on_crest = "L1 works out below zero pressure after height change 1 (up 300 ft): -10.0 psi"
-  expect outcome("down 220 fog150", tables)
-    == "L1 works out below zero pressure at its start: -10.0 psi"
-  expect outcome("up 300 down 220 fog150", tables) == on_crest
-  expect outcome("up 300 wye(down 220 fog150)", tables) == on_crest
-  expect answer_lines("up 300 down 200 fog150")[0] == "Pump pressure: 150.0 psi at 150 gpm"
+  expect outcome("down 220 fog150") == "L1 works out below zero pressure at its start: -10.0 psi"
+  expect outcome("up 300 down 220 fog150") == on_crest
+  expect outcome("up 300 wye(down 220 fog150)") == on_crest
+  expect lines_under("ANSWER", printed("up 300 down 200 fog150"))[0]
+    == "Pump pressure: 150.0 psi at 150 gpm"
 }
 
 test "the refusal names the first line in the order of STEP 1, and its first place" {
-  tables = samples.us()
-  expect outcome("wye(fog150, down 210 fog150), down 400 fog150", tables)
+  expect outcome("wye(fog150, down 210 fog150), down 400 fog150")
     == "L1.2 works out below zero pressure at its start: -5.0 psi"
-  expect outcome("up 300 wye(down 210 fog150, down 400 fog150)", tables)
+  expect outcome("up 300 wye(down 210 fog150, down 400 fog150)")
     == "L1 works out below zero pressure after height change 1 (up 300 ft): -5.0 psi"
-  expect outcome("up 300 down 10 up 300 down 10 up 300 down 510 fog150", tables)
+  expect outcome("up 300 down 10 up 300 down 10 up 300 down 510 fog150")
     == "L1 works out below zero pressure after height change 3 (up 300 ft): -10.0 psi"
 }
 
 test "the pressure doesn't count between like steps, or after a hose" {
-  expect answer_lines("1000x1.75 down 10 down 590 fog150")[0]
+  expect lines_under("ANSWER", printed("1000x1.75 down 10 down 590 fog150"))[0]
     == "Pump pressure: 148.8 psi at 150 gpm"
-  expect outcome("1000x1.75 down 10 50x3 down 590 fog150", samples.us())
+  expect outcome("1000x1.75 down 10 50x3 down 590 fog150")
     == "L1 works out below zero pressure after height change 1 (down 10 ft): -194.1 psi"
 }
 
 test "appliances and height changes are numbered apart, and in their own line" {
-  tables = samples.us()
-  expect outcome("standpipe down 240 fog150", tables)
+  expect outcome("standpipe down 240 fog150")
     == "L1 works out below zero pressure after appliance 1 (standpipe): -20.0 psi"
-  expect outcome("standpipe up 300 ladderpipe down 270 fog150", tables)
+  expect outcome("standpipe up 300 ladderpipe down 270 fog150")
     == "L1 works out below zero pressure after height change 1 (up 300 ft): -10.0 psi"
-  expect outcome("standpipe 50x3 wye(fog150, siamese ladderpipe down 240 fog150)", tables)
+  expect outcome("standpipe 50x3 wye(fog150, siamese ladderpipe down 240 fog150)")
     == "L1.2 works out below zero pressure after appliance 2 (ladderpipe): -20.0 psi"
 }
 
 test "the pressure doesn't count after any of several appliances that follow a hose or legs" {
-  expect answer_lines("50x3 standpipe ladderpipe down 260 fog150")[0]
+  expect lines_under("ANSWER", printed("50x3 standpipe ladderpipe down 260 fog150"))[0]
     == "Pump pressure: 20.9 psi at 150 gpm"
-  expect answer_lines("[2 of 200x3] standpipe ladderpipe down 260 fog150")[0]
+  expect lines_under("ANSWER", printed("[2 of 200x3] standpipe ladderpipe down 260 fog150"))[0]
     == "Pump pressure: 20.9 psi at 150 gpm"
 }
 
@@ -99,7 +82,7 @@ fn answered_lessons(seed: u64) -> List<academies.Lesson> {
 
 test "with any academy's tables, the normalized line gives the same exercise" (seed: u64) {
   for lesson in academies.lessons(seed) {
-    tables = tables_file.parse(lesson.tables_text())
+    tables = tables_for(lesson)
     page = outcome(lesson.layout_text(), tables)
     normalized = if model.refusal(lesson) is none {
       page.lines()[1]
@@ -114,7 +97,7 @@ test "with any academy's tables, the normalized line gives the same exercise" (s
 
 test "a layout with counts gets just what it would with its copies written out" (seed: u64) {
   for lesson in academies.lessons(seed) {
-    tables = tables_file.parse(lesson.tables_text())
+    tables = tables_for(lesson)
     if model.typed_parts(lesson.lays) <= 1000 {
       expect outcome(lesson.counted_text(), tables) == outcome(lesson.layout_text(), tables)
     } else {
@@ -135,7 +118,7 @@ test "any layout with counts may be filled up to 1,000 parts, and no further" (s
   for lesson in academies.lessons(seed) {
     room = 1000 - model.typed_parts(lesson.lays)
     if room < 1 { continue }
-    tables = tables_file.parse(lesson.tables_text())
+    tables = tables_for(lesson)
     full = "{room} of x, {lesson.counted_text()}"
     expect shorthand.parse(full, tables).size == room + lesson.lays.size
     expect has_too_many_parts("x, {full}", tables)
@@ -144,7 +127,7 @@ test "any layout with counts may be filled up to 1,000 parts, and no further" (s
 
 test "a length that's a little off whole sections is refused by any academy" (seed: u64) {
   for lesson in academies.lessons(seed) {
-    tables = tables_file.parse(lesson.tables_text())
+    tables = tables_for(lesson)
     row = lesson.academy.hoses[0]
     for length in [row.section / 2, row.section - 1, 3 * row.section + 1] {
       hose = "{academies.number(length)}x{academies.number(row.diameter)}"
@@ -160,26 +143,15 @@ test "a length that's a little off whole sections is refused by any academy" (se
 
 test "with any academy's tables, the whole page matches a plain model" (seed: u64) {
   for lesson in answered_lessons(seed) {
-    page = printed(lesson.layout_text(), tables_file.parse(lesson.tables_text()))
+    page = printed(lesson.layout_text(), tables_for(lesson))
     expect unpadded(page) == model.page(lesson)
   }
 }
 
-// The rows under one of the page's headings, each as its columns.
-fn rows_under(heading: Str, page: Str) -> List<List<Text>> {
-  lines = unpadded(page)
-  start = lines.find_where(line => line.starts_with(heading)) else panic("there's no {heading}")
-  rows = lines[start + 1..]
-  end = rows.find_where(row => row.starts_with("STEP ") or row == "ANSWER") else rows.size
-  rows[..end].map(row => row.split_text("  ").map(cell => "{cell}"))
-}
-
-fn amount(word: Str) -> Amount { Amount.read(word) else panic("'{word}' isn't a number") }
-
 // This reads the page as a crew would, and doesn't know how the answer should be worked out.
 test "a crew that follows the printed answer gives each nozzle its rating" (seed: u64) {
   for lesson in answered_lessons(seed) {
-    page = printed(lesson.layout_text(), tables_file.parse(lesson.tables_text()))
+    page = printed(lesson.layout_text(), tables_for(lesson))
 
     // A line's last row has its whole loss. The sentences above the rows have no columns.
     var lost = Map<Text, Amount>(), current = ""
@@ -189,8 +161,8 @@ test "a crew that follows the printed answer gives each nozzle its rating" (seed
     }
 
     var pump = Amount(0)
-    for row in rows_under("ANSWER", page) {
-      match row[0].replace("each leg of ", "").words().list() {
+    for sentence in lines_under("ANSWER", page) {
+      match sentence.replace("each leg of ", "").words().list() {
         ["Pump", "pressure:", pressure, ..] => pump = amount(pressure)
         ["Throttle", line, "at", "the", _, "by", drop, ..] => {
           expect amount(drop) > 0
@@ -215,7 +187,7 @@ test "a crew that follows the printed answer gives each nozzle its rating" (seed
 
 test "a line that's near zero above a fall gets the model's page or refusal" (seed: u64) {
   for lesson in academies.downhill_lessons(seed) {
-    text = outcome(lesson.layout_text(), tables_file.parse(lesson.tables_text()))
+    text = outcome(lesson.layout_text(), tables_for(lesson))
     if model.refusal(lesson) is some(reason) {
       expect text == reason
     } else {
@@ -228,7 +200,7 @@ test "a line that's near zero above a fall gets the model's page or refusal" (se
 // the first hose since the last height change, and follows the page's own rows.
 test "the water gets past every row of a page" (seed: u64) {
   for lesson in academies.downhill_lessons(seed) {
-    tables = tables_file.parse(lesson.tables_text())
+    tables = tables_for(lesson)
     page = printed(lesson.layout_text(), tables) catch BelowZero(_) { continue }
     var in_order = List<Amount>(), first_hose: Int? = none
     for row in rows_under("STEP 2", page) {
@@ -239,7 +211,7 @@ test "the water gets past every row of a page" (seed: u64) {
       if part.starts_with("up ") or part.starts_with("down ") { first_hose = none }
     }
 
-    var pressure = amount(rows_under("ANSWER", page)[0][0].words().list()[2])
+    var pressure = amount(lines_under("ANSWER", page)[0].words().list()[2])
     for loss in in_order {
       pressure -= loss
       expect pressure >= 0
@@ -252,10 +224,10 @@ test "the water gets past every row of a page" (seed: u64) {
 test "the smallest excess is still throttled, and doesn't set the pressure" {
   var tables = samples.us()
   tables.nozzles[0].pressure = 99.999999999
-  expect rows_under("ANSWER", printed("fog125, fog150", tables)) == [
-    ["Pump pressure: 100.0 psi at 275 gpm"],
-    ["Branch L2 (fog150) sets the pressure."],
-    ["Throttle L1 at the pump by 0.000000001 psi, down to 99.999999999 psi."],
+  expect lines_under("ANSWER", printed("fog125, fog150", tables)) == [
+    "Pump pressure: 100.0 psi at 275 gpm",
+    "Branch L2 (fog150) sets the pressure.",
+    "Throttle L1 at the pump by 0.000000001 psi, down to 99.999999999 psi.",
   ]
 }
 
@@ -280,30 +252,12 @@ test "a friction row shows the length and the flow that the coefficient is quote
 }
 
 test "each splitter is listed with its own outlets, however many of them are used" {
-  expect rows_under("EQUIPMENT", printed("manifold(thief(fog150), wye(fog150))", samples.us())) == [
+  expect rows_under("EQUIPMENT", printed("manifold(thief(fog150), wye(fog150))")) == [
     ["1 x", "wye splitter (2 outlets)"],
     ["1 x", "thief splitter (3 outlets)"],
     ["1 x", "manifold splitter (4 outlets)"],
     ["2 x", "fog150 nozzle (150 gpm at 100 psi)"],
   ]
-}
-
-// Any figure that the program reads, in billionths.
-type Billionths = Int where it > 0
-
-fn nine_places(billionths: Int) -> Text {
-  "{billionths / 1_000_000_000}.{(billionths % 1_000_000_000).zero_pad(9)}"
-}
-
-// Tables that round nothing, where a unit of height costs a unit of pressure and hose costs none.
-fn exact_tables(entries: [Text]) -> Tables {
-  constants: List<Text> = [
-    "units length m diameter mm flow L/min pressure bar",
-    "friction length 1 flow 1",
-    "height 1",
-    "round 0.000000001",
-  ]
-  tables_file.parse((constants + entries).join("\n"))
 }
 
 test "the normalized line keeps every digit of any figure" (figures: [Billionths; 4]) {
@@ -334,10 +288,10 @@ test "a layout is answered exactly, unless a result doesn't fit" (figures: [Bill
   }
 
   total = nine_places(flow).without_trailing_zeros()
-  expect rows_under("ANSWER", printed(layout, tables)) == [
-    ["Pump pressure: {nine_places(demand)} bar at {total} L/min"],
-    ["Branch L1 (a) sets the pressure."],
-    ["Throttle L2 at the pump by {nine_places(climb)} bar, down to {nine_places(pressure)} bar."],
+  expect lines_under("ANSWER", printed(layout, tables)) == [
+    "Pump pressure: {nine_places(demand)} bar at {total} L/min",
+    "Branch L1 (a) sets the pressure.",
+    "Throttle L2 at the pump by {nine_places(climb)} bar, down to {nine_places(pressure)} bar.",
   ]
 }
 

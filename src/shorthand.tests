@@ -1,6 +1,6 @@
 import unicode
 import ./normalizing { normalized }
-import ./samples
+import ./samples { us_with }
 import ./tables { HoseSize, Nozzle }
 import ./tables_file
 
@@ -54,9 +54,8 @@ test "equipment has to be in the tables" {
       + " fog125, fog150, fog250, tip7/8, tip15/16, tip1-1/8, tip1-1/2"
 }
 
-// The US tables, with one more nozzle.
 fn with_nozzle(name: Str) -> Tables {
-  tables_file.parse("{samples.us_file.utf8_lossy()}nozzle {name} flow 1 pressure 1")
+  tables_file.parse(us_with("nozzle {name} flow 1 pressure 1"))
 }
 
 test "an accent may be typed with its letter, or after it" {
@@ -205,7 +204,7 @@ test "'of' can be a name in the tables" {
     ("splitter of outlets 2 loss 0", "of(fog150)"),
     ("appliance of inlets 2 loss 0", "of fog150"),
   )
-  tables = tables_file.parse("{samples.us_file.utf8_lossy()}{entry}")
+  tables = tables_file.parse(us_with(entry))
   expect parse("2 of {line}", tables) == parse("{line}, {line}", tables)
 
   no_count = "{line}, up 2 {line}, 50x3 {line}"
