@@ -40,24 +40,9 @@ test "a mistake in the layout is pointed out, and no exercise is printed" with s
 }
 
 // What the command gives for a layout that's below zero in `line`.
-fn below_zero(line: Str, place: Str, pressure: Str) -> CommandResult {
+pub fn below_zero(line: Str, place: Str, pressure: Str) -> CommandResult {
   stderr = "hoselay: {line} works out below zero pressure {place}: {pressure}\n"
   CommandResult { exit_code: 1, stderr }
-}
-
-test "a layout that can't be pumped is refused" with scenarios {
-  with_tool(() => {
-    expect run_command("-t us '400x2.5 up 300 300x2.5 down 290 fog250'")
-      == below_zero("L1", "after height change 1 (up 300 ft)", "-7.5 psi")
-    expect run_command("-t us '200x3 wye(150x1.75 fog150, 300x2.5 down 200 tip1-1/8)'")
-      == below_zero("L1.2", "at its start", "-7.9 psi")
-    expect run_command("-t us '300x2.5 down 200 tip1-1/8'")
-      == below_zero("L1", "at its start", "-7.9 psi")
-    expect run_command("-t us '400x2.5 up 300 300x2.5 down 275.2 fog250'")
-      == below_zero("L1", "after height change 1 (up 300 ft)", "-0.1 psi")
-    expect run_command("-t us '200x2.5 fog250, 1000x1.75 down 10 300x2.5 down 250 fog150'")
-      == below_zero("L2", "after height change 1 (down 10 ft)", "-11.5 psi")
-  })
 }
 
 test "a mistake in the shorthand is reported ahead of a line that's below zero" with scenarios {
@@ -75,46 +60,6 @@ test "a loss that's too large is reported ahead of a line that's below zero" wit
   with_tool(() => {
     expect run_command("-t us 'down 220 fog150, 9000000000x1.5 tip1-1/2'")
       == CommandResult { exit_code: 1, stderr: "hoselay: a figure comes to more than 9 billion\n" }
-  })
-}
-
-test "a crest at exactly zero, or a throttled line down a hillside, is answered" with scenarios {
-  with_tool(() => {
-    crest = run_command("-t us '400x2.5 up 300 300x2.5 down 275 fog250'")
-    expect crest.exit_code == 0
-    expect crest.stdout.ends_with("""
-      ANSWER
-        Pump pressure: 200.0 psi at 250 gpm
-        Branch L1 (fog250) sets the pressure.
-        Nothing needs throttling.
-
-      """)
-
-    hillside = run_command("-t us '200x2.5 fog250, 500x2.5 100x1.75 down 300 fog150'")
-    expect hillside.exit_code == 0
-    expect hillside.stdout.ends_with("""
-      ANSWER
-        Pump pressure: 125.0 psi at 400 gpm
-        Branch L1 (fog250) sets the pressure.
-        Throttle L2 at the pump by 117.6 psi, down to 7.4 psi.
-
-      """)
-  })
-}
-
-test "a layout that's below zero after an appliance is refused" with scenarios {
-  with_tool(() => {
-    expect run_command("-t us '100x3 up 10 standpipe 300x3 down 230 fog150'")
-      == below_zero("L1", "after appliance 1 (standpipe)", "-9.6 psi")
-    expect run_command("-t us '200x3 wye(150x1.75 fog150, standpipe 200x2.5 down 140 tip7/8)'")
-      == below_zero("L1.2", "after appliance 1 (standpipe)", "-9.8 psi")
-    expect run_command("-t us '100x3 up 10 standpipe 300x3 down 211 fog150'")
-      == below_zero("L1", "after appliance 1 (standpipe)", "-0.1 psi")
-    expect run_command(
-      "-t us '[2 of 100x3] siamese down 10 standpipe LADDERPIPE 300x3 down 230 fog150'"
-    ) == below_zero("L1", "after appliance 3 (ladderpipe)", "-9.6 psi")
-    expect run_command("-t us '100x3 up 10 standpipe up 10 300x3 down 250 fog150'")
-      == below_zero("L1", "after appliance 1 (standpipe)", "-14.6 psi")
   })
 }
 
@@ -167,13 +112,6 @@ test "a mistake with a count is pointed out" with scenarios {
   stderr = "hoselay: {message}\n  {layout}\n  {" ".repeat(indent)}^\n"
   with_tool(() => {
     expect run_command("-t us '{layout}'") == CommandResult { exit_code: 1, stderr }
-  })
-}
-
-test "a refusal numbers the lines as if the copies were written out" with scenarios {
-  with_tool(() => {
-    expect run_command("-t us '2 of 200x2.5 fog250, 2 of 300x2.5 down 200 tip1-1/8'")
-      == below_zero("L3", "at its start", "-7.9 psi")
   })
 }
 

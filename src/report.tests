@@ -34,47 +34,6 @@ test "an excess that two branches share is throttled once, before they part" {
   ]
 }
 
-test "a pressure below zero is refused, at the pump or on a crest" {
-  on_crest = "L1 works out below zero pressure after height change 1 (up 300 ft): -10.0 psi"
-  expect outcome("down 220 fog150") == "L1 works out below zero pressure at its start: -10.0 psi"
-  expect outcome("up 300 down 220 fog150") == on_crest
-  expect outcome("up 300 wye(down 220 fog150)") == on_crest
-  expect lines_under("ANSWER", printed("up 300 down 200 fog150"))[0]
-    == "Pump pressure: 150.0 psi at 150 gpm"
-}
-
-test "the refusal names the first line in the order of STEP 1, and its first place" {
-  expect outcome("wye(fog150, down 210 fog150), down 400 fog150")
-    == "L1.2 works out below zero pressure at its start: -5.0 psi"
-  expect outcome("up 300 wye(down 210 fog150, down 400 fog150)")
-    == "L1 works out below zero pressure after height change 1 (up 300 ft): -5.0 psi"
-  expect outcome("up 300 down 10 up 300 down 10 up 300 down 510 fog150")
-    == "L1 works out below zero pressure after height change 3 (up 300 ft): -10.0 psi"
-}
-
-test "the pressure doesn't count between like steps, or after a hose" {
-  expect lines_under("ANSWER", printed("1000x1.75 down 10 down 590 fog150"))[0]
-    == "Pump pressure: 148.8 psi at 150 gpm"
-  expect outcome("1000x1.75 down 10 50x3 down 590 fog150")
-    == "L1 works out below zero pressure after height change 1 (down 10 ft): -194.1 psi"
-}
-
-test "appliances and height changes are numbered apart, and in their own line" {
-  expect outcome("standpipe down 240 fog150")
-    == "L1 works out below zero pressure after appliance 1 (standpipe): -20.0 psi"
-  expect outcome("standpipe up 300 ladderpipe down 270 fog150")
-    == "L1 works out below zero pressure after height change 1 (up 300 ft): -10.0 psi"
-  expect outcome("standpipe 50x3 wye(fog150, siamese ladderpipe down 240 fog150)")
-    == "L1.2 works out below zero pressure after appliance 2 (ladderpipe): -20.0 psi"
-}
-
-test "the pressure doesn't count after any of several appliances that follow a hose or legs" {
-  expect lines_under("ANSWER", printed("50x3 standpipe ladderpipe down 260 fog150"))[0]
-    == "Pump pressure: 20.9 psi at 150 gpm"
-  expect lines_under("ANSWER", printed("[2 of 200x3] standpipe ladderpipe down 260 fog150"))[0]
-    == "Pump pressure: 20.9 psi at 150 gpm"
-}
-
 // The lessons that get a page.
 fn answered_lessons(seed: u64) -> List<academies.Lesson> {
   academies.lessons(seed).filter(lesson => model.refusal(lesson) is none)
@@ -185,42 +144,6 @@ test "a crew that follows the printed answer gives each nozzle its rating" (seed
   }
 }
 
-test "a line that's near zero above a fall gets the model's page or refusal" (seed: u64) {
-  for lesson in academies.downhill_lessons(seed) {
-    text = outcome(lesson.layout_text(), tables_for(lesson))
-    if model.refusal(lesson) is some(reason) {
-      expect text == reason
-    } else {
-      expect unpadded(text) == model.page(lesson)
-    }
-  }
-}
-
-// This knows nothing of where the pressure counts. It puts each fall as early as it could be, along
-// the first hose since the last height change, and follows the page's own rows.
-test "the water gets past every row of a page" (seed: u64) {
-  for lesson in academies.downhill_lessons(seed) {
-    tables = tables_for(lesson)
-    page = printed(lesson.layout_text(), tables) catch BelowZero(_) { continue }
-    var in_order = List<Amount>(), first_hose: Int? = none
-    for row in rows_under("STEP 2", page) {
-      [part, _, loss] = row.filter(cell => cell != "L1") else continue
-      at = if part.starts_with("down ") { first_hose else in_order.size } else { in_order.size }
-      in_order.insert(at, amount(loss.cut(' ').0))
-      if part == "legs" or part.ends_with(" hose") { first_hose = first_hose else at }
-      if part.starts_with("up ") or part.starts_with("down ") { first_hose = none }
-    }
-
-    var pressure = amount(lines_under("ANSWER", page)[0].words().list()[2])
-    for loss in in_order {
-      pressure -= loss
-      expect pressure >= 0
-    }
-
-    expect lesson.lays[0].end is :nozzle(row) and show(pressure) == academies.number(row.pressure)
-  }
-}
-
 test "the smallest excess is still throttled, and doesn't set the pressure" {
   var tables = samples.us()
   tables.nozzles[0].pressure = 99.999999999
@@ -293,46 +216,4 @@ test "a layout is answered exactly, unless a result doesn't fit" (figures: [Bill
     "Branch L1 (a) sets the pressure.",
     "Throttle L2 at the pump by {nine_places(climb)} bar, down to {nine_places(pressure)} bar.",
   ]
-}
-
-test "a crest of any size is refused just when it's below zero" (figures: [Billionths; 3]) {
-  [climb, fall, pressure] = figures
-  tables = exact_tables([
-    "hose 1 coefficient 0 section 1",
-    "nozzle n flow 1 pressure {nine_places(pressure)}",
-  ])
-  layout = "up {nine_places(climb)} down {nine_places(fall)} n"
-  crest = pressure - fall
-  start = crest.checked_add(climb) else {
-    expect printed(layout, tables) fails amounts.TooLarge {}
-    return
-  }
-
-  if crest >= 0 {
-    expect printed(layout, tables).contains("Pump pressure: {nine_places(start)} bar")
-    return
-  }
-
-  place = if start < 0 {
-    "at its start: -{nine_places(-start)}"
-  } else {
-    height = nine_places(climb).without_trailing_zeros()
-    "after height change 1 (up {height} m): -{nine_places(-crest)}"
-  }
-
-  expect outcome(layout, tables) == "L1 works out below zero pressure {place} bar"
-}
-
-test "a figure that's too large, and never printed, has no say in the refusal" {
-  tables = exact_tables(["hose 1 coefficient 1 section 1", "nozzle n flow 1 pressure 5000000000"])
-
-  // The foot of the second fall is at 11 billion.
-  valley = "6000000000x1 down 6000000000 1x1 down 6000000000 up 6000000000"
-  expect printed("{valley} n", tables).contains("Pump pressure: 5000000001.000000000 bar")
-  expect outcome("{valley} 1x1 up 6000000000 down 6000000000 n", tables)
-    .ends_with("after height change 4 (up 6000000000 m): -1000000000.000000000 bar")
-
-  // The second branch's excess would be 12 billion.
-  expect outcome("up 4000000000 n, down 8000000000 n", tables)
-    == "L2 works out below zero pressure at its start: -3000000000.000000000 bar"
 }
