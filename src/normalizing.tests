@@ -1,4 +1,7 @@
-import ./samples
+import ./academies
+import ./exercises { outcome, tables_for }
+import ./model
+import ./samples { Billionths, exact_tables, nine_places }
 import ./shorthand { parse, us }
 import ./sketches { Sketch }
 
@@ -49,4 +52,31 @@ test "the normalized line has counts just when it could be read back with them" 
 test "the normalized line reads back as the same layout" (sketch: Sketch) {
   lines = us(sketch.shorthand())
   expect us(normalized(lines)) == lines
+}
+
+test "the normalized line keeps every digit of any figure" (figures: [Billionths; 4]) {
+  [length, diameter, climb, fall] = figures.map(nine_places) else panic("there are four")
+  tables = exact_tables([
+    "hose {diameter} coefficient 0 section 0.000000001",
+    "nozzle n flow 1 pressure 1",
+  ])
+  line = normalized(parse("{length}x{diameter} +{climb} -{fall} n", tables))
+  expect line
+    == "{length.without_trailing_zeros()}x{diameter.without_trailing_zeros()}"
+      + " up {climb.without_trailing_zeros()} down {fall.without_trailing_zeros()} n"
+}
+
+test "with any academy's tables, the normalized line gives the same exercise" (seed: u64) {
+  for lesson in academies.lessons(seed) {
+    tables = tables_for(lesson)
+    page = outcome(lesson.layout_text(), tables)
+    line = if model.refusal(lesson) is none {
+      page.lines()[1]
+    } else {
+      normalized(parse(lesson.layout_text(), tables))
+    }
+
+    expect parse(line, tables) == parse(lesson.layout_text(), tables)
+    expect outcome(line, tables) == page
+  }
 }

@@ -1,9 +1,8 @@
-import scan
+// The rows and sentences of a page. pages.tests compares whole ones.
 import ./academies
-import ./exercises { amount, lines_under, outcome, printed, rows_under, tables_for }
+import ./exercises { amount, lines_under, printed, rows_under, tables_for }
 import ./model { unpadded }
 import ./samples { Billionths, exact_tables, nine_places }
-import ./shorthand
 
 test "the units and the decimal places come from the tables" {
   text = printed("60x45 up 3.5 fog475", samples.metric())
@@ -37,67 +36,6 @@ test "an excess that two branches share is throttled once, before they part" {
 // The lessons that get a page.
 fn answered_lessons(seed: u64) -> List<academies.Lesson> {
   academies.lessons(seed).filter(lesson => model.refusal(lesson) is none)
-}
-
-test "with any academy's tables, the normalized line gives the same exercise" (seed: u64) {
-  for lesson in academies.lessons(seed) {
-    tables = tables_for(lesson)
-    page = outcome(lesson.layout_text(), tables)
-    normalized = if model.refusal(lesson) is none {
-      page.lines()[1]
-    } else {
-      normalizing.normalized(shorthand.parse(lesson.layout_text(), tables))
-    }
-
-    expect shorthand.parse(normalized, tables) == shorthand.parse(lesson.layout_text(), tables)
-    expect outcome(normalized, tables) == page
-  }
-}
-
-test "a layout with counts gets just what it would with its copies written out" (seed: u64) {
-  for lesson in academies.lessons(seed) {
-    tables = tables_for(lesson)
-    if model.typed_parts(lesson.lays) <= 1000 {
-      expect outcome(lesson.counted_text(), tables) == outcome(lesson.layout_text(), tables)
-    } else {
-      expect has_too_many_parts(lesson.counted_text(), tables)
-    }
-  }
-}
-
-fn has_too_many_parts(text: Str, tables: Tables) -> Bool {
-  _ = shorthand.parse(text, tables) catch scan.ParseError(e) {
-    return e.message.starts_with("too many parts")
-  }
-
-  false
-}
-
-test "any layout with counts may be filled up to 1,000 parts, and no further" (seed: u64) {
-  for lesson in academies.lessons(seed) {
-    room = 1000 - model.typed_parts(lesson.lays)
-    if room < 1 { continue }
-    tables = tables_for(lesson)
-    full = "{room} of x, {lesson.counted_text()}"
-    expect shorthand.parse(full, tables).size == room + lesson.lays.size
-    expect has_too_many_parts("x, {full}", tables)
-  }
-}
-
-test "a length that's a little off whole sections is refused by any academy" (seed: u64) {
-  for lesson in academies.lessons(seed) {
-    tables = tables_for(lesson)
-    row = lesson.academy.hoses[0]
-    for length in [row.section / 2, row.section - 1, 3 * row.section + 1] {
-      hose = "{academies.number(length)}x{academies.number(row.diameter)}"
-      _ = printed("{hose} {lesson.layout_text()}", tables) catch scan.ParseError(e) {
-        expect e.message.contains("isn't a whole number")
-        continue
-      }
-
-      panic("{hose} was accepted")
-    }
-  }
 }
 
 test "with any academy's tables, the whole page matches a plain model" (seed: u64) {
@@ -181,18 +119,6 @@ test "each splitter is listed with its own outlets, however many of them are use
     ["1 x", "manifold splitter (4 outlets)"],
     ["2 x", "fog150 nozzle (150 gpm at 100 psi)"],
   ]
-}
-
-test "the normalized line keeps every digit of any figure" (figures: [Billionths; 4]) {
-  [length, diameter, climb, fall] = figures.map(nine_places) else panic("there are four")
-  tables = exact_tables([
-    "hose {diameter} coefficient 0 section 0.000000001",
-    "nozzle n flow 1 pressure 1",
-  ])
-  line = normalizing.normalized(shorthand.parse("{length}x{diameter} +{climb} -{fall} n", tables))
-  expect line
-    == "{length.without_trailing_zeros()}x{diameter.without_trailing_zeros()}"
-      + " up {climb.without_trailing_zeros()} down {fall.without_trailing_zeros()} n"
 }
 
 // Every claim about an answer would hold of code that refused the layout as too large.
