@@ -35,7 +35,14 @@ test "the legs' loss counts toward the pressure on a crest" {
   }
 }
 
-// The model follows the spec's words from the pump outward, in whole tenths of a psi.
+// The rest of this file is a second model. model.tests covers more of the program, but its lessons
+// come from a seed, with made-up tables and splitters at most 3 deep. This one is given sketches,
+// which may nest deeper, use the figures in tables/us.txt, and shrink to a small layout when they
+// fail. It checks the answer's own figures, and not the page. It also decides what's below zero in
+// another way, from the demands beyond each place, so that the two don't share a mistake.
+//
+// It follows the spec's words from the pump outward, in whole tenths of a psi.
+
 fn model_flow(sketch: Sketch) -> Int {
   match sketch {
     :nozzle(kind) => kind.flow

@@ -112,13 +112,18 @@ fn has_too_many_parts(text: Str, tables: Tables) -> Bool {
 }
 
 test "a layout with counts gets just what it would with its copies written out" (seed: u64) {
-  for lesson in academies.lessons(seed) {
+  for lesson in academies.lessons(seed).filter(each => model.typed_parts(each.lays) <= 1000) {
     tables = tables_for(lesson)
-    if model.typed_parts(lesson.lays) <= 1000 {
-      expect outcome(lesson.counted_text(), tables) == outcome(lesson.layout_text(), tables)
-    } else {
-      expect has_too_many_parts(lesson.counted_text(), tables)
-    }
+    expect outcome(lesson.counted_text(), tables) == outcome(lesson.layout_text(), tables)
+  }
+}
+
+// A lesson hardly ever has that many parts by chance, so its lines are repeated until it does.
+test "any layout with counts is refused if it has over 1,000 parts" (seed: u64) {
+  for lesson in academies.lessons(seed) {
+    times = 1000 / model.typed_parts(lesson.lays) + 1
+    large = academies.Lesson { ..lesson, lays: List.filled(times, lesson.lays).join([]) }
+    expect has_too_many_parts(large.counted_text(), tables_for(lesson))
   }
 }
 

@@ -1,5 +1,6 @@
-// Generated layouts. Their figures are copied from tables/us.txt as whole numbers, so that a model
-// can work with them and share nothing with the program.
+// Generated layouts, with no legs or appliances, for the model in answer.tests, which says what it
+// adds to model.tests. Their figures are copied from tables/us.txt as whole numbers, so that the
+// model shares nothing with the program.
 
 pub table HoseKind | diameter: Str | coefficient_hundredths: Int | section: Int {
   attack           | "1.75"        | 1550                        | 50
