@@ -2,7 +2,7 @@
 import big
 import ./amounts { Amount, NonNegative, Positive, is_rounded }
 import ./layout { Hose, Step }
-import ./tables { Splitter, Tables }
+import ./tables { Tables, ThresholdLoss }
 
 const units_in_one = Amount(1).units
 
@@ -17,11 +17,7 @@ pub fn step_loss(step: Step, flow: Positive, tables: Tables) -> Amount {
     :hose(hose) => friction(hose, flow, tables)
     :up(height) => lift(height, tables)
     :down(height) => -lift(height, tables)
-    :appliance(appliance) => if is_over_threshold(appliance.above, flow) {
-      appliance.loss
-    } else {
-      0
-    }
+    :appliance(appliance) => threshold_loss(appliance.loss, flow)
   }
 }
 
@@ -39,8 +35,7 @@ pub spec fn is_step_loss(loss: Int, step: Step, flow: Int, tables: Tables) -> Bo
     )
     :up(height) => is_rounded(loss, per_height * height.units, 1_000_000_000, rounding)
     :down(height) => is_rounded(-loss, per_height * height.units, 1_000_000_000, rounding)
-    :appliance(appliance) => loss
-      == if flow > appliance.above.units { appliance.loss.units } else { 0 }
+    :appliance(appliance) => is_threshold_loss(loss, appliance.loss, flow)
   }
 }
 
@@ -60,9 +55,18 @@ fn lift(height: Positive, tables: Tables) -> Amount {
 
 fn exact(amount: Amount) -> big.Integer { big.Integer.from_int(amount.units) }
 
-// The working's wording asks this too, so that it can't disagree with the loss beside it.
-pub fn is_over_threshold(above: NonNegative, flow: Positive) -> Bool { flow > above }
+pub fn threshold_loss(given: ThresholdLoss, flow: Positive) -> NonNegative {
+  claim is_threshold_loss(result.units, given, flow.units)
 
-pub fn splitter_loss(splitter: Splitter, flow: Positive) -> NonNegative {
-  if is_over_threshold(splitter.above, flow) { splitter.loss } else { 0 }
+  if given.above is some(above) and not is_over_threshold(above, flow) { 0 } else { given.pressure }
+}
+
+// The working's wording asks this too, so that it can't disagree with the loss beside it.
+pub fn is_over_threshold(above: Positive, flow: Positive) -> Bool { flow > above }
+
+pub spec fn is_threshold_loss(loss: Int, given: ThresholdLoss, flow: Int) -> Bool {
+  match given.above {
+    some(above) => loss == if flow > above.units { given.pressure.units } else { 0 }
+    none => loss == given.pressure.units
+  }
 }

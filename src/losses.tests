@@ -32,6 +32,6 @@ test "a fall gives back just what the same climb takes, even at a half step" {
 
 test "a splitter's loss starts just above its threshold" {
   wye = samples.us().splitters[0]
-  expect splitter_loss(wye, 350) == 0
-  expect splitter_loss(wye, 350.001) == 10
+  expect threshold_loss(wye.loss, 350) == 0
+  expect threshold_loss(wye.loss, 350.001) == 10
 }

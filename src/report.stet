@@ -1,13 +1,13 @@
 // The exercise as it's printed.
 import unicode
-import ./amounts { Amount, NonNegative, Positive, show }
+import ./amounts { Amount, Positive, show }
 import ./answer { Answer, Branch }
 import ./equipment
 import ./layout { Hose, Lines, Step }
 import ./losses
 import ./normalizing
 import ./pressures { BelowZero }
-import ./tables { HoseSize, Tables }
+import ./tables { HoseSize, Tables, ThresholdLoss }
 import ./throttles { Throttle }
 import ./working { Supply, WorkedLine, WorkedStep }
 
@@ -153,7 +153,7 @@ fn loss_rows(line: WorkedLine, tables: Tables) -> List<(Text, Text, Amount)> {
   }
 
   if line.end is :splitter(splitter, loss, _) {
-    rows.push((splitter.name, threshold_reason(splitter.above, line.flow, tables), loss))
+    rows.push((splitter.name, threshold_reason(splitter.loss, line.flow, tables), loss))
   }
 
   if rows.size != 1 {
@@ -164,8 +164,8 @@ fn loss_rows(line: WorkedLine, tables: Tables) -> List<(Text, Text, Amount)> {
 }
 
 // Says why a splitter's or an appliance's loss counts, or doesn't.
-fn threshold_reason(above: NonNegative, flow: Positive, tables: Tables) -> Text {
-  if above == 0 { return "from the tables" }
+fn threshold_reason(loss: ThresholdLoss, flow: Positive, tables: Tables) -> Text {
+  above = loss.above else return "from the tables"
   comparison = if losses.is_over_threshold(above, flow) { "is over" } else { "isn't over" }
   "{show(flow)} {comparison} {flow_text(above, tables)}"
 }
@@ -176,7 +176,7 @@ fn step_row(worked: WorkedStep, flow: Positive, tables: Tables) -> (Text, Text, 
     :hose(hose) => friction_sum(hose, flow, tables)
     :up(height) => "{per_height} x {show(height)}"
     :down(height) => "{per_height} x -{show(height)}"
-    :appliance(appliance) => threshold_reason(appliance.above, flow, tables)
+    :appliance(appliance) => threshold_reason(appliance.loss, flow, tables)
   }
 
   (step_name(worked.step, tables), sum, worked.loss)

@@ -3,7 +3,7 @@ import ./academies
 import ./exercises { printed, tables_for }
 import ./normalizing { normalized }
 import ./samples { us_with }
-import ./tables { HoseSize, Nozzle }
+import ./tables { HoseSize, Nozzle, ThresholdLoss }
 import ./tables_file
 
 pub fn us(text: Str) -> Lines { parse(text, samples.us()) }
@@ -237,7 +237,8 @@ test "a name finds just its own row, and never one that's like it" {
   wanted = each(names)
   var tables = samples.us()
   tables.nozzles = names.map(name => Nozzle { name: "n{name}", flow: 1, pressure: 1 })
-  tables.splitters = names.map(name => Splitter { name: "s{name}", outlets: 2, loss: 0, above: 0 })
+  loss = ThresholdLoss { pressure: 0 }
+  tables.splitters = names.map(name => Splitter { name: "s{name}", outlets: 2, loss })
   expect normalized(parse("s{wanted}(n{wanted})", tables)) == "s{wanted}(n{wanted})"
 
   tables.splitters.retain(splitter => splitter.name != "s{wanted}")

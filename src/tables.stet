@@ -10,15 +10,17 @@ pub data FrictionBasis { length: Positive, flow: Positive }
 
 pub data HoseSize { diameter: Positive, coefficient: NonNegative, section: Positive }
 
+// What a splitter or an appliance loses. It counts when the flow is more than `above`, or at any
+// flow if there's no `above`.
+pub data ThresholdLoss { pressure: NonNegative, above: Positive? = none }
+
 pub type Outlets = Int where it >= 2
 
-// The loss counts when the flow is more than `above`.
-pub data Splitter { name: Text, outlets: Outlets, loss: NonNegative, above: NonNegative }
+pub data Splitter { name: Text, outlets: Outlets, loss: ThresholdLoss }
 
 pub type Inlets = Int where it >= 1
 
-// Its loss counts just as a splitter's does.
-pub data Appliance { name: Text, inlets: Inlets, loss: NonNegative, above: NonNegative }
+pub data Appliance { name: Text, inlets: Inlets, loss: ThresholdLoss }
 
 pub data Nozzle { name: Text, flow: Positive, pressure: Positive }
 

@@ -2,7 +2,7 @@
 import unicode
 import ./amounts { BadNumber, NonNegative, Positive, read, read_positive }
 import ./tables {
-  Appliance, FrictionBasis, HoseSize, Inlets, Nozzle, Outlets, Splitter, Tables, Units,
+  Appliance, FrictionBasis, HoseSize, Nozzle, Splitter, Tables, ThresholdLoss, Units,
 }
 
 pub data BadTables { message: Text }
@@ -126,12 +126,24 @@ fn Draft.add(edit self, words: [Str]) {
     }
     ["hose", diameter, "coefficient", coefficient, "section", section] =>
       @add_hose(diameter, coefficient, section)
-    ["splitter", name, "outlets", outlets, "loss", loss] => @add_splitter(name, outlets, loss, "0")
-    ["splitter", name, "outlets", outlets, "loss", loss, "above", above] =>
-      @add_splitter(name, outlets, loss, above)
-    ["appliance", name, "inlets", inlets, "loss", loss] => @add_appliance(name, inlets, loss, "0")
-    ["appliance", name, "inlets", inlets, "loss", loss, "above", above] =>
-      @add_appliance(name, inlets, loss, above)
+    ["splitter", name, "outlets", outlets, "loss", loss]
+        | ["splitter", name, "outlets", outlets, "loss", loss, "above", _] => {
+      @define_name(name)
+      @splitters.push(Splitter {
+        name,
+        outlets: read_whole(outlets, "the outlets", least: 2),
+        loss: read_loss(loss, words),
+      })
+    }
+    ["appliance", name, "inlets", inlets, "loss", loss]
+        | ["appliance", name, "inlets", inlets, "loss", loss, "above", _] => {
+      @define_name(name)
+      @appliances.push(Appliance {
+        name,
+        inlets: read_whole(inlets, "the inlets", least: 1),
+        loss: read_loss(loss, words),
+      })
+    }
     ["nozzle", name, "flow", flow, "pressure", pressure] => @add_nozzle(name, flow, pressure)
     else => fail BadEntry { message: expected_form(words[0]) }
   }
@@ -162,33 +174,19 @@ fn Draft.add_nozzle(edit self, name: Str, flow: Str, pressure: Str) {
   })
 }
 
-fn Draft.add_splitter(edit self, name: Str, outlets: Str, loss: Str, above: Str) {
-  @define_name(name)
-  count = read_outlets(outlets)
-    else fail BadEntry { message: "the outlets must be a whole number, 2 or more" }
-  @splitters.push(Splitter {
-    name,
-    outlets: count,
-    loss: read(loss, "the loss"),
-    above: read(above, "the flow"),
-  })
+fn read_whole(text: Str, what: Str, least: Int) -> Int {
+  if text.to_int() is some(number) and number >= least { return number }
+  fail BadEntry { message: "{what} must be a whole number, {least} or more" }
 }
 
-fn read_outlets(text: Str) -> Outlets? { Outlets.of(try text.to_int()) }
+// Reads the loss, with any threshold that the entry's words end in.
+fn read_loss(loss: Str, words: [Str]) -> ThresholdLoss {
+  pressure = read(loss, "the loss")
+  [.., "above", flow] = words else return ThresholdLoss { pressure, above: none }
 
-fn Draft.add_appliance(edit self, name: Str, inlets: Str, loss: Str, above: Str) {
-  @define_name(name)
-  count = read_inlets(inlets)
-    else fail BadEntry { message: "the inlets must be a whole number, 1 or more" }
-  @appliances.push(Appliance {
-    name,
-    inlets: count,
-    loss: read(loss, "the loss"),
-    above: read(above, "the flow"),
-  })
+  // Every flow is more than 0, so "above 0" is no threshold either.
+  ThresholdLoss { pressure, above: Positive.of(read(flow, "the flow")) }
 }
-
-fn read_inlets(text: Str) -> Inlets? { Inlets.of(try text.to_int()) }
 
 // A second entry would silently override the first, or be ignored.
 fn Draft.define(edit self, subject: Subject) {

@@ -33,12 +33,12 @@ test "every figure goes to its own field" {
     portion: 2.5,
     hoses: [HoseSize { diameter: 45, coefficient: 24.6, section: 15 }],
     splitters: [
-      Splitter { name: "y", outlets: 2, loss: 0.7, above: 1400 },
-      Splitter { name: "t", outlets: 3, loss: 1, above: 0 },
+      Splitter { name: "y", outlets: 2, loss: ThresholdLoss { pressure: 0.7, above: 1400 } },
+      Splitter { name: "t", outlets: 3, loss: ThresholdLoss { pressure: 1, above: none } },
     ],
     appliances: [
-      Appliance { name: "s", inlets: 2, loss: 0.6, above: 1300 },
-      Appliance { name: "pipe", inlets: 1, loss: 1.7, above: 0 },
+      Appliance { name: "s", inlets: 2, loss: ThresholdLoss { pressure: 0.6, above: 1300 } },
+      Appliance { name: "pipe", inlets: 1, loss: ThresholdLoss { pressure: 1.7, above: none } },
     ],
     nozzles: [Nozzle { name: "Fog", flow: 475, pressure: 7 }],
   }
@@ -107,6 +107,13 @@ test "a wrong entry is refused, with its line" {
     == "line 7: the inlets must be a whole number, 1 or more"
   expect refusal("share 0") == "line 7: the portion must be more than 0"
   expect refusal("nozzle \u{1b}[2J flow 1 pressure 1") == "line 7: it has a control character"
+}
+
+test "only 'above' and one flow may follow a loss" {
+  (entry, form) =
+    each(("splitter y outlets 2", "splitter NAME"), ("appliance s inlets 1", "appliance NAME"))
+  expect refusal("{entry} loss 1 {each("above", "5", "over 5", "above 5 6", "above 5 above 6")}")
+    .starts_with("line 7: expected: {form} ")
 }
 
 test "a name has to be one that a layout can spell" {

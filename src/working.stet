@@ -61,7 +61,7 @@ fn work_line(line: Line, tables: Tables) -> WorkedLine {
     :nozzle(nozzle) => :nozzle(nozzle)
     :splitter(splitter, lines) => {
       supply = work(lines, tables)
-      :splitter(splitter, losses.splitter_loss(splitter, supply.flow), supply)
+      :splitter(splitter, losses.threshold_loss(splitter.loss, supply.flow), supply)
     }
   }
 
@@ -131,7 +131,7 @@ pub spec fn is_worked_line(worked: WorkedLine, line: Line, tables: Tables) -> Bo
       :splitter(splitter, loss, supply) => line.end is :splitter(given, lines)
         and splitter == given
         and is_worked(supply, lines, tables)
-        and loss.units == (if flow > given.above.units { given.loss.units } else { 0 })
+        and losses.is_threshold_loss(loss.units, given.loss, flow)
         and worked.loss.units == before_end + loss.units
         and worked.need.units == worked.loss.units + supply.pressure.units
     }
