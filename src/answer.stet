@@ -4,7 +4,7 @@ import ./layout { Line, Lines }
 import ./pressures { BelowZero, is_clear, is_clear_line, is_first, is_past_hose }
 import ./tables { Nozzle, Tables }
 import ./throttles { Throttle, fits, surplus, taken_off }
-import ./working { Supply, WorkedLine, WorkedStep, is_worked, is_worked_line }
+import ./working { Supply, WorkedLine, WorkedStep, is_worked, is_worked_line, lost_in_legs }
 
 pub data Answer { pump: Supply, branches: List<Branch>, throttles: List<Throttle> }
 
@@ -222,7 +222,7 @@ spec fn feeds_every_nozzle(supply: Supply, pressure: Int) -> Bool {
 }
 
 spec fn feeds_line(line: WorkedLine, pressure: Int) -> Bool {
-  past_legs = pressure - line.legs_loss.units
+  past_legs = pressure - lost_in_legs(line)
   left = past_legs - line.steps.sum(step => step.loss.units)
   pressure >= 0
     and clears_every_height(line.steps, past_legs)
@@ -292,7 +292,7 @@ proof fn line_is_fed(worked: WorkedLine, line: Line, tables: Tables) {
 
   claim feeds_line(worked, worked.need.units)
 
-  past_legs = worked.need.units - worked.legs_loss.units
+  past_legs = worked.need.units - lost_in_legs(worked)
   prove every step in worked.steps {
     (step.step is :down(_) and step.loss <= 0) or (step.step is not :down(_) and step.loss >= 0)
   }

@@ -22,7 +22,8 @@ test "a line counts its greatest leg's loss once, and is throttled as one" {
   answer =
     solve(shorthand.parse("[200x2.5, 100x3 100x2.5] siamese tip1-1/8, fog150", tables), tables)
   line = answer.pump.lines[0]
-  expect line.legs.map(leg => (leg.share, leg.loss)) == [(120, 5.8), (145, 5.9)]
+  expect line.legs is some(legs)
+    and legs.runs.map(leg => (leg.share, leg.loss)) == [(120, 5.8), (145, 5.9)]
   expect (line.loss, line.need) == (5.9, 55.9)
   expect answer.throttles
     == [Throttle { route: [1], splitter: none, has_legs: true, drop: 44.1, pressure: 55.9 }]

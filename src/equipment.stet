@@ -1,5 +1,5 @@
 // What it takes to build a layout.
-import ./layout { Hose, Leg, Line, Step, is_buildable }
+import ./layout { Hose, Leg, Legs, Line, Step, is_buildable }
 import ./tables { Appliance, HoseSize, Nozzle, Splitter, Tables }
 
 // `:section` is one section of hose.
@@ -77,11 +77,7 @@ fn count_in_line(item: Item, line: Line) -> i128 {
   claim result == used_in(item, line)
 
   var total: i128 = 0
-  for at, leg in line.legs {
-    invariant total == line.legs[..at].sum(each => sections_in_leg(item, each))
-
-    total += count_in_leg(item, leg)
-  }
+  if line.legs is some(legs) { total += count_in_legs(item, legs) }
 
   spec in_legs = total
   for at, step in line.steps {
@@ -102,6 +98,16 @@ fn count_in_line(item: Item, line: Line) -> i128 {
   total
 }
 
+fn count_in_legs(item: Item, legs: Legs) -> i128 {
+  claim result == used_in_legs(item, legs)
+
+  var total: i128 = 0
+  for leg in legs.runs { total += count_in_leg(item, leg) }
+  if item == :appliance(legs.appliance) { total += 1 }
+
+  total
+}
+
 fn count_in_leg(item: Item, leg: Leg) -> i128 {
   claim result == sections_in_leg(item, leg)
 
@@ -115,12 +121,16 @@ fn count_in_leg(item: Item, leg: Leg) -> i128 {
 
 // How many of `item` are in a line, and beyond it.
 spec fn used_in(item: Item, line: Line) -> Int {
-  in_legs = line.legs.sum(leg => sections_in_leg(item, leg))
+  in_legs = if line.legs is some(legs) { used_in_legs(item, legs) } else { 0 }
   in_legs + line.steps.sum(step => used_in_step(item, step)) + match line.end {
     :nozzle(nozzle) => if item is :nozzle(wanted) and wanted == nozzle { 1 } else { 0 }
     :splitter(splitter, lines) => lines.sum(each => used_in(item, each))
       + if item is :splitter(wanted) and wanted == splitter { 1 } else { 0 }
   }
+}
+
+spec fn used_in_legs(item: Item, legs: Legs) -> Int {
+  legs.runs.sum(leg => sections_in_leg(item, leg)) + used_in_step(item, :appliance(legs.appliance))
 }
 
 spec fn used_in_step(item: Item, step: Step) -> Int {

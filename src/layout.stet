@@ -5,10 +5,12 @@ import ./tables { Appliance, HoseSize, Nozzle, Splitter, Tables }
 // The lines that leave one place. A whole layout is the lines that leave the pump.
 pub type Lines = List<Line> where it.size > 0
 
-// The water goes through the legs, if there are any, and then the first step is their appliance.
-pub data Line { legs: List<Leg> = [], steps: List<Step>, end: End }
+// The water goes through any legs and their appliance, and then through the steps.
+pub data Line { legs: Legs? = none, steps: List<Step>, end: End }
 
-// One of several runs of hose that are laid side by side.
+// Runs of hose that are laid side by side, and the appliance that they go into.
+pub data Legs { runs: List<Leg>, appliance: Appliance }
+
 pub type Leg = List<Hose> where it.size > 0
 
 pub type Step = hose(Hose) | up(Positive) | down(Positive) | appliance(Appliance)
@@ -112,7 +114,7 @@ pub fn add_hose(edit leg: Leg, hose: Hose) {
 }
 
 // How many of its splitter's outlets the line takes.
-pub fn Line.outlets(self) -> Int { max(@legs.size, 1) }
+pub fn Line.outlets(self) -> Int { @legs?.runs.size else 1 }
 
 // How many hoses, height changes, appliances, splitters and nozzles are in the lines and beyond.
 pub fn count_parts(lines: [Line]) -> Int {
@@ -120,7 +122,8 @@ pub fn count_parts(lines: [Line]) -> Int {
 
   var total = 0
   for line in lines {
-    total += line.legs.sum(leg => leg.size) + line.steps.size + 1
+    if line.legs is some(legs) { total += legs.runs.sum(leg => leg.size) + 1 }
+    total += line.steps.size + 1
     if line.end is :splitter(_, beyond) { total += count_parts(beyond) }
   }
 
@@ -130,22 +133,23 @@ pub fn count_parts(lines: [Line]) -> Int {
 // Whether the line, and all that's beyond it, uses only equipment that's in the tables, and has an
 // outlet for each line or leg that leaves a splitter, and an inlet for each leg.
 pub spec fn is_buildable(line: Line, tables: Tables) -> Bool {
-  (every leg in line.legs { is_stocked_leg(leg, tables) })
-    and (line.legs.size == 0 or has_inlets(line.steps, line.legs.size))
+  are_buildable_legs(line.legs, tables)
     and (every step in line.steps { is_stocked(step, tables) })
     and is_buildable_end(line.end, tables)
 }
 
-// Whether this many legs can go into the first of the steps.
-pub spec fn has_inlets(steps: [Step], legs: Int) -> Bool {
-  steps.size > 0 and steps[0] is :appliance(appliance) and 2 <= legs <= appliance.inlets
+pub spec fn are_buildable_legs(given: Legs?, tables: Tables) -> Bool {
+  legs = given else return true
+  (every leg in legs.runs { is_stocked_leg(leg, tables) })
+    and tables.appliances.has(legs.appliance)
+    and 2 <= legs.runs.size <= legs.appliance.inlets
 }
 
 pub spec fn is_buildable_end(end: End, tables: Tables) -> Bool {
   match end {
     :nozzle(nozzle) => tables.nozzles.has(nozzle)
     :splitter(splitter, lines) => tables.splitters.has(splitter)
-      and lines.sum(line => if line.legs.size == 0 { 1 } else { line.legs.size })
+      and lines.sum(line => if line.legs is some(legs) { legs.runs.size } else { 1 })
         <= splitter.outlets
       and lines.size <= splitter.outlets
       and every line in lines { is_buildable(line, tables) }
@@ -165,7 +169,12 @@ pub spec fn is_stocked_leg(leg: Leg, tables: Tables) -> Bool {
 }
 
 pub spec fn line_parts(line: Line) -> Int {
-  line.legs.sum(leg => leg.size) + line.steps.size + end_parts(line.end)
+  legs_parts(line.legs) + line.steps.size + end_parts(line.end)
+}
+
+// The legs' hoses and their appliance.
+spec fn legs_parts(given: Legs?) -> Int {
+  if given is some(legs) { legs.runs.sum(leg => leg.size) + 1 } else { 0 }
 }
 
 pub spec fn end_parts(end: End) -> Int {

@@ -1,33 +1,36 @@
 // Works out the legs at the start of a line.
 import ./amounts { Amount, NonNegative, Positive, add }
 import ./dealing
-import ./layout { Hose, Leg }
+import ./layout { Hose, Leg, Legs }
 import ./losses
 import ./sharing
-import ./tables { Tables }
+import ./tables { Appliance, Tables }
+
+// `loss` is what the legs cost their line, which is the greatest of their own losses.
+pub data WorkedLegs { runs: List<WorkedLeg>, loss: Amount, appliance: Appliance }
 
 // `loss` is the sum of its hoses' rounded losses.
 pub data WorkedLeg { share: NonNegative, hoses: List<WorkedHose>, loss: Amount }
 
 pub data WorkedHose { hose: Hose, loss: Amount }
 
-pub fn work(legs: [Leg], flow: Positive, tables: Tables) -> List<WorkedLeg> {
+pub fn work(legs: Legs, flow: Positive, tables: Tables) -> WorkedLegs {
   claim if succeeds { are_worked(result, legs, flow.units, tables) }
 
-  if legs.is_empty() { return [] }
   portion = tables.portion else panic("tables that allow legs have a portion")
-  shares = sharing.shares(legs, flow, portion)
-  var worked = List<WorkedLeg>()
-  for at, leg in legs {
-    invariant worked.size == at
+  shares = sharing.shares(legs.runs, flow, portion)
+  var runs = List<WorkedLeg>()
+  for at, leg in legs.runs {
+    invariant runs.size == at
     invariant every i in 0..at {
-      worked[i].share == shares[i] and is_worked_leg(worked[i], legs[i], tables)
+      runs[i].share == shares[i] and is_worked_leg(runs[i], legs.runs[i], tables)
     }
 
-    worked.push(work_leg(leg, shares[at], tables))
+    runs.push(work_leg(leg, shares[at], tables))
   }
 
-  worked
+  loss = greatest_loss(runs)
+  WorkedLegs { runs, loss, appliance: legs.appliance }
 }
 
 fn work_leg(leg: Leg, share: NonNegative, tables: Tables) -> WorkedLeg {
@@ -45,27 +48,27 @@ fn work_leg(leg: Leg, share: NonNegative, tables: Tables) -> WorkedLeg {
   WorkedLeg { share, hoses, loss: total }
 }
 
-// What the legs cost their line. A line with no legs loses nothing in them.
-pub fn greatest_loss(legs: [WorkedLeg]) -> Amount {
+fn greatest_loss(legs: [WorkedLeg]) -> Amount {
   claim is_greatest_loss(result, legs)
 
-  legs.max_by(leg => leg.loss)?.loss else 0
+  legs.max_by(leg => leg.loss)?.loss else panic("there's at least one leg")
 }
 
-pub spec fn is_greatest_loss(loss: Amount, legs: [WorkedLeg]) -> Bool {
-  if legs.size == 0 { return loss == 0 }
+spec fn is_greatest_loss(loss: Amount, legs: [WorkedLeg]) -> Bool {
   (every leg in legs { leg.loss <= loss }) and (any leg in legs { leg.loss == loss })
 }
 
 // Whether every figure in `worked` is right for `legs`, when their line carries `flow`.
-pub spec fn are_worked(worked: [WorkedLeg], legs: [Leg], flow: Int, tables: Tables) -> Bool {
-  if legs.size == 0 { return worked.size == 0 }
+pub spec fn are_worked(worked: WorkedLegs, legs: Legs, flow: Int, tables: Tables) -> Bool {
   portion = tables.portion else return false
-  shares = worked.map(leg => leg.share.units)
-  worked.size == legs.size
-    and shares == dealing.dealt(legs.map(leg => dealing.resistance_of(leg)), flow, portion.units)
+  resistances = legs.runs.map(leg => dealing.resistance_of(leg))
+  shares = worked.runs.map(leg => leg.share.units)
+  worked.runs.size == legs.runs.size
+    and shares == dealing.dealt(resistances, flow, portion.units)
     and shares.sum() == flow
-    and every i in 0..legs.size { is_worked_leg(worked[i], legs[i], tables) }
+    and (every i in 0..legs.runs.size { is_worked_leg(worked.runs[i], legs.runs[i], tables) })
+    and is_greatest_loss(worked.loss, worked.runs)
+    and worked.appliance == legs.appliance
 }
 
 spec fn is_worked_leg(worked: WorkedLeg, leg: Leg, tables: Tables) -> Bool {

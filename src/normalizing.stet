@@ -28,9 +28,9 @@ fn normalized_line(line: Line, uses_counts: Bool) -> Text {
     :appliance(appliance) => appliance.name
   })
 
-  if not line.legs.is_empty() {
-    legs = line.legs.map(leg => leg.map(normalized_hose).join(" "))
-    words.insert(0, "[{normalized_list(legs, uses_counts)}]")
+  if line.legs is some(legs) {
+    runs = legs.runs.map(leg => leg.map(normalized_hose).join(" "))
+    words.insert(0, "[{normalized_list(runs, uses_counts)}] {legs.appliance.name}")
   }
 
   words.push(match line.end {

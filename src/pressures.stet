@@ -5,7 +5,7 @@
 // height change, and after each appliance that follows one of those with no hose or legs between.
 import ./amounts { Amount }
 import ./layout { Step }
-import ./working { Supply, WorkedLine }
+import ./working { Supply, WorkedLine, lost_in_legs }
 
 // The pressure is below zero in the line that `route` leads to, after the steps in `passed`.
 pub data BelowZero { route: List<Int>, passed: List<Step>, pressure: Amount }
@@ -39,8 +39,8 @@ fn check_line(line: WorkedLine, route: [Int]) {
 
   // At the foot of a fall, this may be more than an Amount holds. Where it's first below zero it
   // fits, since the losses that took it there did.
-  var units = i128(line.need.units) - line.legs_loss.units
-  var counts = line.legs.is_empty()
+  var units = i128(line.need.units) - (line.legs?.loss.units else 0)
+  var counts = line.legs is none
   for at, worked in line.steps {
     invariant counts == not is_past_hose(line, at)
 
@@ -83,7 +83,7 @@ pub spec fn is_below_zero(line: WorkedLine, passed: Int) -> Bool {
 // Whether water that's gone through any legs and `passed` steps has been through hose since its
 // last height change, or since the line's start if there's been none.
 pub spec fn is_past_hose(line: WorkedLine, passed: Int) -> Bool {
-  if not 0 < passed <= line.steps.size { return line.legs.size > 0 }
+  if not 0 < passed <= line.steps.size { return line.legs is not none }
   match line.steps[passed - 1].step {
     :hose(_) => true
     :up(_) | :down(_) => false
@@ -94,7 +94,7 @@ pub spec fn is_past_hose(line: WorkedLine, passed: Int) -> Bool {
 // The pressure that's `passed` steps along the line. Any legs lie between its start and its steps.
 spec fn pressure_after(line: WorkedLine, passed: Int) -> Int {
   if not 0 < passed <= line.steps.size { return line.need.units }
-  line.need.units - line.legs_loss.units - line.steps[..passed].sum(worked => worked.loss.units)
+  line.need.units - lost_in_legs(line) - line.steps[..passed].sum(worked => worked.loss.units)
 }
 
 // Whether the problem's route, from its number at `depth` on, leads from `supply` to the first line

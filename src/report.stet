@@ -4,6 +4,7 @@ import ./amounts { Amount, Positive, show }
 import ./answer { Answer, Branch }
 import ./equipment
 import ./layout { Hose, Lines, Step }
+import ./legs { WorkedLegs }
 import ./losses
 import ./normalizing
 import ./pressures { BelowZero }
@@ -83,17 +84,16 @@ fn flows(pump: Supply, listed: [ListedLine], tables: Tables) -> Text {
       ]
     })
 
-    if not each.line.legs.is_empty() { rows.push(shares_row(each.line, tables)) }
+    if each.line.legs is some(legs) { rows.push(shares_row(legs, each.line.flow, tables)) }
   }
 
   if pump.lines.size > 1 { rows.push(["Pump", "all lines", flow_sum(pump, tables)]) }
   unicode.format_table(rows, [])
 }
 
-fn shares_row(line: WorkedLine, tables: Tables) -> List<Text> {
-  :appliance(appliance) = line.steps[0].step else panic("legs go into an appliance")
-  shares = line.legs.map(leg => show(leg.share)).join(" + ")
-  ["", "legs to {appliance.name}", "{shares} = {flow_text(line.flow, tables)}"]
+fn shares_row(legs: WorkedLegs, flow: Positive, tables: Tables) -> List<Text> {
+  shares = legs.runs.map(leg => show(leg.share)).join(" + ")
+  ["", "legs to {legs.appliance.name}", "{shares} = {flow_text(flow, tables)}"]
 }
 
 fn flow_sum(supply: Supply, tables: Tables) -> Text {
@@ -106,7 +106,7 @@ fn line_losses(listed: [ListedLine], tables: Tables) -> Text {
   var rows = List<List<Text>>()
   for each in listed {
     first = rows.size
-    rows += leg_rows(each.line, tables)
+    if each.line.legs is some(legs) { rows += leg_rows(legs, tables) }
     for (part, sum, loss) in loss_rows(each.line, tables) {
       rows.push(["", part, sum, pressure_text(loss, tables)])
     }
@@ -120,7 +120,7 @@ fn line_losses(listed: [ListedLine], tables: Tables) -> Text {
     Friction loss = coefficient x (length / {length}) x (flow / {flow})^2
     Friction and height are rounded to the nearest {pressure_text(tables.rounding, tables)}.
     """
-  if listed.any(each => not each.line.legs.is_empty()) {
+  if listed.any(each => each.line.legs is not none) {
     portion = flow_text(tables.portion else panic("tables that allow legs have a portion"), tables)
     notes.add("\nLegs share their line's flow, in portions of {portion}, to even out their losses.")
   }
@@ -129,9 +129,9 @@ fn line_losses(listed: [ListedLine], tables: Tables) -> Text {
 }
 
 // A row for each hose in each leg. These stop short of the last column, which adds up to the total.
-fn leg_rows(line: WorkedLine, tables: Tables) -> List<List<Text>> {
+fn leg_rows(legs: WorkedLegs, tables: Tables) -> List<List<Text>> {
   var rows = List<List<Text>>()
-  for index, leg in line.legs {
+  for index, leg in legs.runs {
     for worked in leg.hoses {
       rows.push([
         "",
@@ -147,9 +147,9 @@ fn leg_rows(line: WorkedLine, tables: Tables) -> List<List<Text>> {
 // Each row has a part of the line, how its loss is found, and that loss.
 fn loss_rows(line: WorkedLine, tables: Tables) -> List<(Text, Text, Amount)> {
   var rows = line.steps.map(step => step_row(step, line.flow, tables))
-  if not line.legs.is_empty() {
-    sums = line.legs.map(leg => leg.hoses.map(hose => figure(hose.loss, tables)).join(" + "))
-    rows.insert(0, ("legs", "greatest of {sums.join(", ")}", line.legs_loss))
+  if line.legs is some(legs) {
+    sums = legs.runs.map(leg => leg.hoses.map(hose => figure(hose.loss, tables)).join(" + "))
+    rows.insert(0, ("legs", "greatest of {sums.join(", ")}", legs.loss))
   }
 
   if line.end is :splitter(splitter, loss, _) {

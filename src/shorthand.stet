@@ -11,8 +11,8 @@ import scan { ParseError, Scanner }
 import ./amounts { Positive, show }
 import ./counts { Tally, misses_no_count }
 import ./layout {
-  End, Hose, Leg, Line, Lines, Step, add_hose, add_step, end_parts, is_buildable, is_buildable_end,
-  is_stocked, is_stocked_leg, line_parts,
+  End, Hose, Leg, Legs, Line, Lines, Step, add_hose, add_step, are_buildable_legs, end_parts,
+  is_buildable, is_buildable_end, is_stocked, is_stocked_leg, line_parts,
 }
 import ./scanning {
   Name, eat, eat_keyword, expect_word_end, next_name, next_offset, parse_number, peek,
@@ -72,22 +72,18 @@ fn parse_line(edit input: Scanner, edit tally: Tally, tables: Tables, depth: Int
   claim if succeeds { misses_no_count(old tally, tally) }
 
   legs = parse_legs(edit input, edit tally, tables)
-  (steps, typed_steps) = parse_steps(edit input, tables, legs.size)
+  (steps, typed_steps) = parse_steps(edit input, tables)
   if peek(edit input) == '[' { fail input.error("legs can only be at the start of a line") }
 
-  // The end is a part too. It's added now, since the limit is checked as each line beyond it ends.
-  tally.parts += typed_steps + 1
+  // The legs' appliance and the end are parts too. The end is added before it's read, since the
+  // limit is checked as each line beyond it ends.
+  tally.parts += (if legs is none { 0 } else { 1 }) + typed_steps + 1
   Line { legs, steps, end: parse_end(edit input, edit tally, tables, depth) }
 }
 
 // Returns the steps after joining, and how many were typed.
-fn parse_steps(edit input: Scanner, tables: Tables, leg_count: Size) -> (List<Step>, Size) {
-  var steps = List<Step>()
-  if leg_count > 0 {
-    steps.push(:appliance(parse_joining_appliance(edit input, tables, leg_count)))
-  }
-
-  var typed: Size = steps.size
+fn parse_steps(edit input: Scanner, tables: Tables) -> (List<Step>, Size) {
+  var steps = List<Step>(), typed: Size = 0
   while parse_step(edit input, tables) is some(step) {
     add_step(edit steps, step)
     typed += 1
@@ -96,20 +92,17 @@ fn parse_steps(edit input: Scanner, tables: Tables, leg_count: Size) -> (List<St
   (steps, typed)
 }
 
-// Returns no legs, and consumes only spaces, if what comes next isn't a bracket.
-fn parse_legs(edit input: Scanner, edit tally: Tally, tables: Tables) -> List<Leg> {
+// Returns none, and consumes only spaces, if what comes next isn't a bracket.
+fn parse_legs(edit input: Scanner, edit tally: Tally, tables: Tables) -> Legs? {
+  claim if succeeds { are_buildable_legs(result, tables) }
   claim if succeeds {
-    result.size != 1 and every leg in result { is_stocked_leg(leg, tables) }
-  }
-
-  claim if succeeds {
-    tally.parts >= (old tally).parts + result.sum(leg => leg.size)
+    tally.parts >= (old tally).parts + (result?.runs.sum(leg => leg.size) else 0)
   }
 
   claim if succeeds { misses_no_count(old tally, tally) }
 
   start = next_offset(edit input)
-  if not eat(edit input, "[") { return [] }
+  if not eat(edit input, "[") { return none }
 
   var legs = List<Leg>()
   while legs.is_empty() or eat(edit input, ",") {
@@ -131,7 +124,8 @@ fn parse_legs(edit input: Scanner, edit tally: Tally, tables: Tables) -> List<Le
     fail input.error_at(start, "expected two or more legs in the brackets")
   }
 
-  legs
+  appliance = parse_joining_appliance(edit input, tables, legs.size)
+  Legs { runs: legs, appliance }
 }
 
 fn parse_leg(edit input: Scanner, edit tally: Tally, tables: Tables) -> Leg {

@@ -59,7 +59,7 @@ fn list_from(supply: Supply, route: [Int], splitter: Text?) -> List<Throttle> {
 
     drop = supply.throttle(line)
     if drop != 0 {
-      has_legs = not line.legs.is_empty()
+      has_legs = line.legs is not none
       throttles.push(Throttle { route: own_route, splitter, has_legs, drop, pressure: line.need })
     }
 
@@ -101,7 +101,7 @@ pub spec fn fits(throttle: Throttle, supply: Supply, splitter: Text?, depth: Int
   }
 
   throttle.splitter == splitter
-    and throttle.has_legs == (line.legs.size > 0)
+    and throttle.has_legs == (line.legs is not none)
     and throttle.pressure == line.need
     and throttle.pressure.units + throttle.drop.units == supply.pressure.units
 }

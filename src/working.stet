@@ -1,7 +1,7 @@
 // Works a layout out, from the nozzles back to the pump.
 import ./amounts { Amount, NonNegative, Positive, add, subtract }
-import ./layout { Line, Lines, Step }
-import ./legs { WorkedLeg }
+import ./layout { Legs, Line, Lines, Step }
+import ./legs { WorkedLegs }
 import ./losses
 import ./tables { Nozzle, Splitter, Tables }
 
@@ -9,11 +9,11 @@ import ./tables { Nozzle, Splitter, Tables }
 pub data Supply { flow: Positive, pressure: Amount, lines: List<WorkedLine> }
 
 // `loss` is what the legs, the steps and the splitter, if there is one, use up. `need` is the
-// pressure that has to enter the line.
+// pressure that has to enter the line. The legs' appliance loses pressure as any other does, so the
+// steps begin with it.
 pub data WorkedLine {
   flow: Positive,
-  legs: List<WorkedLeg>,
-  legs_loss: Amount,
+  legs: WorkedLegs?,
   steps: List<WorkedStep>,
   end: WorkedEnd,
   loss: Amount,
@@ -66,17 +66,38 @@ fn work_line(line: Line, tables: Tables) -> WorkedLine {
   }
 
   flow = end.flow()
-  worked_legs = legs.work(line.legs, flow, tables)
-  legs_loss = legs.greatest_loss(worked_legs)
-  var steps = List<WorkedStep>(), loss = add(end.loss(), legs_loss)
-  for step in line.steps {
-    step_loss = losses.step_loss(step, flow, tables)
-    steps.push(WorkedStep { step, loss: step_loss })
-    loss = add(loss, step_loss)
-  }
+  worked_legs = line.legs.map(given => legs.work(given, flow, tables))
+  steps = work_steps(line, flow, tables)
+  var loss = add(end.loss(), worked_legs?.loss else 0)
+  for step in steps { loss = add(loss, step.loss) }
 
   need = add(loss, end.pressure_beyond())
-  WorkedLine { flow, legs: worked_legs, legs_loss, steps, loss, need, end }
+  WorkedLine { flow, legs: worked_legs, steps, loss, need, end }
+}
+
+fn work_steps(line: Line, flow: Positive, tables: Tables) -> List<WorkedStep> {
+  claim if succeeds {
+    are_worked_steps(result, all_steps(line), flow.units, tables)
+  }
+
+  var worked = List<WorkedStep>()
+  if line.legs is some(given) {
+    worked.push(work_step(:appliance(given.appliance), flow, tables))
+  }
+
+  for at, step in line.steps {
+    invariant worked.size == at + if line.legs is none { 0 } else { 1 }
+    invariant are_worked_steps(worked, all_steps(line)[..worked.size], flow.units, tables)
+
+    worked.push(work_step(step, flow, tables))
+  }
+
+  worked
+}
+
+fn work_step(take step: Step, flow: Positive, tables: Tables) -> WorkedStep {
+  loss = losses.step_loss(step, flow, tables)
+  WorkedStep { step, loss }
 }
 
 fn WorkedEnd.flow(self) -> Positive {
@@ -119,11 +140,10 @@ pub spec fn is_worked(supply: Supply, lines: [Line], tables: Tables) -> Bool {
 
 pub spec fn is_worked_line(worked: WorkedLine, line: Line, tables: Tables) -> Bool {
   flow = nozzle_flow(line)
-  before_end = worked.legs_loss.units + worked.steps.sum(step => step.loss.units)
+  before_end = lost_in_legs(worked) + worked.steps.sum(step => step.loss.units)
   worked.flow.units == flow
-    and legs.are_worked(worked.legs, line.legs, flow, tables)
-    and legs.is_greatest_loss(worked.legs_loss, worked.legs)
-    and are_worked_steps(worked.steps, line.steps, flow, tables)
+    and are_worked_legs(worked.legs, line.legs, flow, tables)
+    and are_worked_steps(worked.steps, all_steps(line), flow, tables)
     and match worked.end {
       :nozzle(nozzle) => line.end == :nozzle(nozzle)
         and worked.loss.units == before_end
@@ -135,6 +155,21 @@ pub spec fn is_worked_line(worked: WorkedLine, line: Line, tables: Tables) -> Bo
         and worked.loss.units == before_end + loss.units
         and worked.need.units == worked.loss.units + supply.pressure.units
     }
+}
+
+pub spec fn lost_in_legs(line: WorkedLine) -> Int {
+  if line.legs is some(worked) { worked.loss.units } else { 0 }
+}
+
+spec fn are_worked_legs(worked: WorkedLegs?, given: Legs?, flow: Int, tables: Tables) -> Bool {
+  match given {
+    some(laid) => worked is some(found) and legs.are_worked(found, laid, flow, tables)
+    none => worked is none
+  }
+}
+
+spec fn all_steps(line: Line) -> [Step] {
+  if line.legs is some(given) { [Step.appliance(given.appliance)] + line.steps } else { line.steps }
 }
 
 pub spec fn are_worked_steps(
