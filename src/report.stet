@@ -71,19 +71,12 @@ fn label(route: [Int]) -> Text { "L{route.map(number => "{number}").join(".")}" 
 fn flows(pump: Supply, listed: [ListedLine], tables: Tables) -> Text {
   var rows = List<List<Text>>()
   for each in listed {
-    rows.push(match each.line.end {
-      :nozzle(nozzle) => [
-        each.label,
-        "{each.source} to {nozzle.name}",
-        flow_text(each.line.flow, tables),
-      ]
-      :splitter(splitter, _, beyond) => [
-        each.label,
-        "{each.source} to {splitter.name}",
-        flow_sum(beyond, tables),
-      ]
-    })
+    (end, sum) = match each.line.end {
+      :nozzle(nozzle) => (nozzle.name[..], flow_text(each.line.flow, tables))
+      :splitter(splitter, _, beyond) => (splitter.name[..], flow_sum(beyond, tables))
+    }
 
+    rows.push([each.label, "{each.source} to {end}", sum])
     if each.line.legs is some(legs) { rows.push(shares_row(legs, each.line.flow, tables)) }
   }
 
@@ -105,15 +98,17 @@ fn flow_sum(supply: Supply, tables: Tables) -> Text {
 fn line_losses(listed: [ListedLine], tables: Tables) -> Text {
   var rows = List<List<Text>>()
   for each in listed {
-    first = rows.size
-    if each.line.legs is some(legs) { rows += leg_rows(legs, tables) }
-    for (part, sum, loss) in loss_rows(each.line, tables) {
-      rows.push(["", part, sum, pressure_text(loss, tables)])
+    for at, row in take loss_rows(each.line, tables) {
+      heading = if at == 0 { each.label } else { "" }
+      loss = row.loss.map(pressure => pressure_text(pressure, tables)) else ""
+      rows.push([heading, row.part, row.sum, loss])
     }
-
-    rows[first][0] = each.label
   }
 
+  "{loss_notes(listed, tables)}\n\n{unicode.format_table(rows, [:left, :left, :left, :right])}"
+}
+
+fn loss_notes(listed: [ListedLine], tables: Tables) -> Text {
   length = "{show(tables.friction.length)} {tables.units.length}"
   flow = flow_text(tables.friction.flow, tables)
   var notes = """
@@ -125,41 +120,46 @@ fn line_losses(listed: [ListedLine], tables: Tables) -> Text {
     notes.add("\nLegs share their line's flow, in portions of {portion}, to even out their losses.")
   }
 
-  "{notes}\n\n{unicode.format_table(rows, [:left, :left, :left, :right])}"
+  notes
 }
 
-// A row for each hose in each leg. These stop short of the last column, which adds up to the total.
-fn leg_rows(legs: WorkedLegs, tables: Tables) -> List<List<Text>> {
-  var rows = List<List<Text>>()
-  for index, leg in legs.runs {
-    for worked in leg.hoses {
-      rows.push([
-        "",
-        "leg {index + 1}: {step_name(:hose(worked.hose), tables)}",
-        "{friction_sum(worked.hose, leg.share, tables)} = {figure(worked.loss, tables)}",
-      ])
-    }
+// A part of a line, how its loss is found, and that loss. The last column adds up to the line's
+// total, so a row that doesn't count toward that has no `loss`.
+data LossRow { part: Text, sum: Text, loss: Amount? }
+
+// A line's rows, in the order that the water flows.
+fn loss_rows(line: WorkedLine, tables: Tables) -> List<LossRow> {
+  var rows = List<LossRow>()
+  if line.legs is some(legs) { rows += leg_rows(legs, tables) }
+  for step in line.steps { rows.push(step_row(step, line.flow, tables)) }
+  if line.end is :splitter(splitter, loss, _) {
+    sum = threshold_reason(splitter.loss, line.flow, tables)
+    rows.push(LossRow { part: splitter.name, sum, loss })
+  }
+
+  if rows.size != 1 {
+    part = if rows.is_empty() { "no hose" } else { "total" }
+    rows.push(LossRow { part, sum: "", loss: line.loss })
   }
 
   rows
 }
 
-// Each row has a part of the line, how its loss is found, and that loss.
-fn loss_rows(line: WorkedLine, tables: Tables) -> List<(Text, Text, Amount)> {
-  var rows = line.steps.map(step => step_row(step, line.flow, tables))
-  if line.legs is some(legs) {
-    sums = legs.runs.map(leg => leg.hoses.map(hose => figure(hose.loss, tables)).join(" + "))
-    rows.insert(0, ("legs", "greatest of {sums.join(", ")}", legs.loss))
+// A row for each hose in each leg, and then one for what the legs cost their line.
+fn leg_rows(legs: WorkedLegs, tables: Tables) -> List<LossRow> {
+  var rows = List<LossRow>()
+  for index, leg in legs.runs {
+    for worked in leg.hoses {
+      rows.push(LossRow {
+        part: "leg {index + 1}: {step_name(:hose(worked.hose), tables)}",
+        sum: "{friction_sum(worked.hose, leg.share, tables)} = {figure(worked.loss, tables)}",
+        loss: none,
+      })
+    }
   }
 
-  if line.end is :splitter(splitter, loss, _) {
-    rows.push((splitter.name, threshold_reason(splitter.loss, line.flow, tables), loss))
-  }
-
-  if rows.size != 1 {
-    rows.push((if rows.is_empty() { "no hose" } else { "total" }, "", line.loss))
-  }
-
+  sums = legs.runs.map(leg => leg.hoses.map(hose => figure(hose.loss, tables)).join(" + "))
+  rows.push(LossRow { part: "legs", sum: "greatest of {sums.join(", ")}", loss: legs.loss })
   rows
 }
 
@@ -170,7 +170,7 @@ fn threshold_reason(loss: ThresholdLoss, flow: Positive, tables: Tables) -> Text
   "{show(flow)} {comparison} {flow_text(above, tables)}"
 }
 
-fn step_row(worked: WorkedStep, flow: Positive, tables: Tables) -> (Text, Text, Amount) {
+fn step_row(worked: WorkedStep, flow: Positive, tables: Tables) -> LossRow {
   per_height = show(tables.pressure_per_height)
   sum = match worked.step {
     :hose(hose) => friction_sum(hose, flow, tables)
@@ -179,7 +179,7 @@ fn step_row(worked: WorkedStep, flow: Positive, tables: Tables) -> (Text, Text, 
     :appliance(appliance) => threshold_reason(appliance.loss, flow, tables)
   }
 
-  (step_name(worked.step, tables), sum, worked.loss)
+  LossRow { part: step_name(worked.step, tables), sum, loss: worked.loss }
 }
 
 fn friction_sum(hose: Hose, flow: Amount, tables: Tables) -> Text {
