@@ -14,9 +14,7 @@ import ./layout {
   End, Hose, Leg, Legs, Line, Lines, Step, add_hose, add_step, are_buildable_legs, end_parts,
   is_buildable, is_buildable_end, is_stocked, is_stocked_leg, line_parts,
 }
-import ./scanning {
-  Name, eat, eat_keyword, expect_word_end, next_name, next_offset, parse_number, peek,
-}
+import ./scanning { Name, eat, expect_word_end, next_name, next_offset, parse_number, peek }
 import ./tables { Appliance, Splitter, Tables, find_by_key }
 
 // No real layout comes near this. It keeps a runaway line from overflowing the stack.
@@ -147,12 +145,12 @@ fn parse_leg(edit input: Scanner, edit tally: Tally, tables: Tables) -> Leg {
 fn parse_joining_appliance(edit input: Scanner, tables: Tables, leg_count: Size) -> Appliance {
   claim if succeeds { tables.appliances.has(result) and leg_count <= result.inlets }
 
-  start = next_offset(edit input)
-  appliance = parse_appliance(edit input, tables)
-    else fail input.error("expected an appliance's name after the legs")
+  name = next_name(edit input)
+  appliance = find_by_key(tables.appliances, name.key)
+    else fail input.error_at(name.start, "expected an appliance's name after the legs")
   if leg_count > appliance.inlets {
     shortage = "{appliance.inlets} for {leg_count} legs"
-    fail input.error_at(start, "{appliance.name} has too few inlets: {shortage}")
+    fail input.error_at(name.start, "{appliance.name} has too few inlets: {shortage}")
   }
 
   appliance
@@ -165,22 +163,18 @@ fn parse_step(edit input: Scanner, tables: Tables) -> Step? {
   claim if succeeds and result is some(step) { is_stocked(step, tables) }
 
   if is_at_hose(edit input) { return :hose(parse_hose(edit input, tables)) }
-  if eat(edit input, "+") or eat_keyword(edit input, "up") { return :up(parse_height(edit input)) }
-  if eat(edit input, "-") or eat_keyword(edit input, "down") {
-    return :down(parse_height(edit input))
-  }
-
-  :appliance(try parse_appliance(edit input, tables))
-}
-
-// Returns none, and consumes nothing, if what comes next isn't an appliance's name.
-fn parse_appliance(edit input: Scanner, tables: Tables) -> Appliance? {
-  claim if result is some(appliance) { tables.appliances.has(appliance) }
+  if eat(edit input, "+") { return :up(parse_height(edit input)) }
+  if eat(edit input, "-") { return :down(parse_height(edit input)) }
 
   var ahead = input
-  appliance = try find_by_key(tables.appliances, next_name(edit ahead).key)
+  step: Step = match next_name(edit ahead).key {
+    "up" => :up(parse_height(edit ahead))
+    "down" => :down(parse_height(edit ahead))
+    key => :appliance(try find_by_key(tables.appliances, key))
+  }
+
   input = ahead
-  appliance
+  step
 }
 
 fn parse_height(edit input: Scanner) -> Positive {
