@@ -8,7 +8,7 @@ import ./legs { WorkedLegs }
 import ./losses
 import ./normalizing
 import ./pressures { BelowZero }
-import ./tables { HoseSize, Tables, ThresholdLoss }
+import ./tables { Tables, ThresholdLoss }
 import ./throttles { Throttle }
 import ./working { Supply, WorkedLine, WorkedStep }
 
@@ -30,7 +30,7 @@ fn equipment_list(lines: Lines, tables: Tables) -> Text {
   for (item, count) in equipment.list(lines, tables) {
     (name, detail) = match item {
       :section(size) =>
-        (hose_name(size, tables), "{show(size.section)} {tables.units.length} section")
+        (tables.hose_name(size.diameter), "{show(size.section)} {tables.units.length} section")
       :splitter(splitter) => ("{splitter.name} splitter", "{splitter.outlets} outlets")
       :appliance(appliance) => (
         "{appliance.name} appliance",
@@ -191,7 +191,7 @@ fn friction_sum(hose: Hose, flow: Amount, tables: Tables) -> Text {
 fn step_name(step: Step, tables: Tables) -> Text {
   unit = tables.units.length
   match step {
-    :hose(hose) => "{show(hose.length)} {unit} of {hose_name(hose.size, tables)}"
+    :hose(hose) => "{show(hose.length)} {unit} of {tables.hose_name(hose.size.diameter)}"
     :up(height) => "up {show(height)} {unit}"
     :down(height) => "down {show(height)} {unit}"
     :appliance(appliance) => appliance.name
@@ -280,10 +280,6 @@ pub fn refusal(problem: BelowZero, tables: Tables) -> Text {
 fn section(title: Str, body: Str) -> Text {
   indented = body.trim_end().lines().map(line => if line.is_empty() { "\n" } else { "  {line}\n" })
   "{title}\n{indented.join("")}"
-}
-
-fn hose_name(size: HoseSize, tables: Tables) -> Text {
-  "{show(size.diameter)} {tables.units.diameter} hose"
 }
 
 fn flow_text(flow: Amount, tables: Tables) -> Text { "{show(flow)} {tables.units.flow}" }

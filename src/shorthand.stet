@@ -197,16 +197,16 @@ fn parse_hose(edit input: Scanner, tables: Tables) -> Hose {
   diameter = parse_number(edit input, "the diameter")
   expect_word_end(input)
 
-  units = tables.units
-  kind = "{show(diameter)} {units.diameter} hose"
   size = tables.hoses.first_where(each => each.diameter == diameter) else {
+    kind = tables.hose_name(diameter)
     known = tables.hoses.map(each => show(each.diameter)).join(", ")
     fail input.error_at(diameter_start, "the tables have no {kind}, only {known}")
   }
 
   Hose.of(size, length) else {
-    sections = "{show(size.section)} {units.length} sections of {kind}"
-    fail input.error_at(start, "{show(length)} {units.length} isn't a whole number of {sections}")
+    unit = tables.units.length
+    sections = "{show(size.section)} {unit} sections of {tables.hose_name(diameter)}"
+    fail input.error_at(start, "{show(length)} {unit} isn't a whole number of {sections}")
   }
 }
 

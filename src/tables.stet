@@ -36,6 +36,10 @@ pub data Tables {
   nozzles: List<Nozzle>,
 }
 
+pub fn Tables.hose_name(self, diameter: Positive) -> Text {
+  "{amounts.show(diameter)} {@units.diameter} hose"
+}
+
 // The splitters, appliances and nozzles, which share one set of names.
 pub trait Named { name(self) -> Str }
 
