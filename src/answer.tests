@@ -1,3 +1,4 @@
+import ./amounts { Amount }
 import ./samples
 import ./shorthand
 import ./sketches { HoseKind, Sketch }

@@ -1,7 +1,8 @@
 // The exercise as it's printed.
 import unicode
 import ./amounts { Amount, Positive, show }
-import ./answer { Answer, Branch }
+import ./answer { Answer }
+import ./branches { Branch }
 import ./equipment
 import ./layout { Hose, Lines, Step }
 import ./legs { WorkedLegs }

@@ -1,6 +1,9 @@
 // The valves that have to be partly closed, so that no nozzle gets more than its rating.
 import ./amounts { Amount }
-import ./working { Supply }
+import ./layout { Line }
+import ./pressures { is_clear }
+import ./tables { Tables }
+import ./working { Supply, is_worked }
 
 // A valve at the start of the line that `route` leads to. It takes off `drop`, which leaves
 // `pressure`. `splitter` names the splitter that the line leaves, or is none at the pump. If
@@ -104,4 +107,26 @@ pub spec fn fits(throttle: Throttle, supply: Supply, splitter: Text?, depth: Int
     and throttle.has_legs == (line.legs is not none)
     and throttle.pressure == line.need
     and throttle.pressure.units + throttle.drop.units == supply.pressure.units
+}
+
+pub proof fn throttle_is_not_negative(
+  throttle: Throttle,
+  supply: Supply,
+  splitter: Text?,
+  lines: [Line],
+  tables: Tables,
+  depth: Int,
+) {
+  require is_worked(supply, lines, tables),
+    is_clear(supply),
+    fits(throttle, supply, splitter, depth)
+  decreases throttle.route.size - depth
+  claim throttle.drop >= 0 and throttle.pressure >= 0
+
+  at = throttle.route[depth] - 1
+  if depth + 1 < throttle.route.size
+      and supply.lines[at].end is :splitter(next, _, beyond)
+      and lines[at].end is :splitter(_, rest) {
+    throttle_is_not_negative(throttle, beyond, next.name, rest, tables, depth + 1)
+  }
 }
