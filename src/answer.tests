@@ -81,9 +81,9 @@ fn model_run(kind: HoseKind, sections: Int, rest: Sketch, lost: Int) -> List<Int
 }
 
 // Whether a line of the sketch is below zero at its start or after a height change. The pressure at
-// such a place is the highest demand beyond it. `counts` is whether the sketch begins at one.
-fn model_is_below_zero(sketch: Sketch, counts: Bool = true) -> Bool {
-  if counts and model_demands(sketch, 0).all(demand => demand < 0) { return true }
+// such a place is the highest demand beyond it. `is_checked` is whether the sketch begins at one.
+fn model_is_below_zero(sketch: Sketch, is_checked: Bool = true) -> Bool {
+  if is_checked and model_demands(sketch, 0).all(demand => demand < 0) { return true }
   match sketch {
     :nozzle(_) => false
     :then(:hose(_, _), rest) => model_is_below_zero(rest, false)

@@ -3,7 +3,7 @@
 // This is all for proofs. The program works back from the nozzles, and this follows the water the
 // other way. Pressures are in an Amount's smallest units.
 import ./layout { Line }
-import ./pressures { is_clear, is_clear_line, is_past_hose }
+import ./pressures { has_hose_since_height_change, is_clear, is_clear_line }
 import ./tables { Tables }
 import ./working { Supply, WorkedLine, WorkedStep, is_worked, is_worked_line, lost_in_legs }
 
@@ -18,8 +18,8 @@ pub spec fn feeds_every_nozzle(supply: Supply, pressure: Int) -> Bool {
 }
 
 // Neither check of the steps replaces the other. `gets_past` looks at every step, but it rests on
-// `is_past_hose`, as the rule for refusing a layout does, so a slip there would loosen them both.
-// `clears_every_height` looks only at height changes, and would still hold the line to those.
+// `has_hose_since_height_change`, as the rule for refusing a layout does, so a slip there would
+// loosen them both. `clears_every_height` looks only at height changes, and would still hold.
 spec fn feeds_line(line: WorkedLine, pressure: Int) -> Bool {
   past_legs = pressure - lost_in_legs(line)
   left = past_legs - line.steps.sum(step => step.loss.units)
@@ -43,7 +43,7 @@ spec fn clears_every_height(steps: [WorkedStep], pressure: Int) -> Bool {
 // Whether `pressure` takes the water past that many steps, whatever they are. A fall that's written
 // later can only help where the water has already been through some of the hose that it's along.
 spec fn gets_past(line: WorkedLine, passed: Int, pressure: Int) -> Bool {
-  help = if is_past_hose(line, passed) { next_fall(line.steps, passed) } else { 0 }
+  help = if has_hose_since_height_change(line, passed) { next_fall(line.steps, passed) } else { 0 }
   0 <= passed <= line.steps.size
     and line.steps[..passed].sum(step => step.loss.units) <= pressure + help
 }

@@ -151,7 +151,6 @@ pub spec fn is_buildable_end(end: End, tables: Tables) -> Bool {
     :splitter(splitter, lines) => tables.splitters.has(splitter)
       and lines.sum(line => if line.legs is some(legs) { legs.runs.size } else { 1 })
         <= splitter.outlets
-      and lines.size <= splitter.outlets
       and every line in lines { is_buildable(line, tables) }
   }
 }

@@ -40,18 +40,18 @@ fn check_line(line: WorkedLine, route: [Int]) {
   // At the foot of a fall, this may be more than an Amount holds. Where it's first below zero it
   // fits, since the losses that took it there did.
   var units = i128(line.need.units) - (line.legs?.loss.units else 0)
-  var counts = line.legs is none
+  var is_checked = line.legs is none
   for at, worked in line.steps {
-    invariant counts == not is_past_hose(line, at)
+    invariant is_checked == not has_hose_since_height_change(line, at)
 
     units -= worked.loss.units
-    counts = match worked.step {
+    is_checked = match worked.step {
       :hose(_) => false
       :up(_) | :down(_) => true
-      :appliance(_) => counts
+      :appliance(_) => is_checked
     }
 
-    if counts and units < 0 {
+    if is_checked and units < 0 {
       passed = line.steps[..at + 1].map(each => each.step)
       fail BelowZero { route, passed, pressure: Amount.units(Int(units)) }
     }
@@ -76,18 +76,18 @@ pub spec fn is_clear_up_to(line: WorkedLine, limit: Int) -> Bool {
 // Whether the place that's `passed` steps along the line counts, and is below zero.
 pub spec fn is_below_zero(line: WorkedLine, passed: Int) -> Bool {
   0 <= passed <= line.steps.size
-    and (passed == 0 or not is_past_hose(line, passed))
+    and (passed == 0 or not has_hose_since_height_change(line, passed))
     and pressure_after(line, passed) < 0
 }
 
 // Whether water that's gone through any legs and `passed` steps has been through hose since its
 // last height change, or since the line's start if there's been none.
-pub spec fn is_past_hose(line: WorkedLine, passed: Int) -> Bool {
+pub spec fn has_hose_since_height_change(line: WorkedLine, passed: Int) -> Bool {
   if not 0 < passed <= line.steps.size { return line.legs is not none }
   match line.steps[passed - 1].step {
     :hose(_) => true
     :up(_) | :down(_) => false
-    :appliance(_) => is_past_hose(line, passed - 1)
+    :appliance(_) => has_hose_since_height_change(line, passed - 1)
   }
 }
 

@@ -14,10 +14,10 @@ pub table NozzleKind | word: Str | flow: Int | pressure: Int {
   tip                | "tip7/8"  | 160       | 50
 }
 
-pub type Count = Int where 1 <= it <= 6
+pub type Sections = Int where 1 <= it <= 6
 pub type Height = Int where 1 <= it <= 300
 
-pub type Piece = hose(HoseKind, sections: Count) | up(Height) | down(Height)
+pub type Piece = hose(HoseKind, sections: Sections) | up(Height) | down(Height)
 
 // A layout of one line from the pump.
 pub type Sketch =
