@@ -128,8 +128,10 @@ proof fn orders_never_cross(resistances: [Int], a: [Int], b: [Int], portion: Int
     more_portions_lose_more(resistances[i], portion, b[i] + 1, a[i])
     more_portions_lose_more(resistances[j], portion, a[j] + 1, b[j])
 
-    // Then each of the two legs would be ahead of the other.
+    // Then leg i would be ahead of leg j.
     prove is_ahead(resistances, i, a[i] * portion, j, (a[j] + 1) * portion)
+
+    // But leg j would be ahead of leg i too.
     prove is_ahead(resistances, j, b[j] * portion, i, (b[i] + 1) * portion)
   }
 }
@@ -208,6 +210,8 @@ pub proof fn no_deal_is_better(resistances: [Int], flow: Int, portion: Int, othe
     // Only the remainder has moved, and it was where it cost least.
     prove other.counts == counts
     prove is_ahead(resistances, last, shares[last], other.last, others[other.last])
+
+    // Every other leg has at least its own share.
     prove every i in 0..counts.size {
       if i != last {
         exact_loss(resistances[i], others[i]) >= exact_loss(resistances[i], shares[i])

@@ -69,6 +69,7 @@ fn next_taker(resistances: [big.Integer], units: [Int], extra: Int) -> Size {
 
   var taker = 0, least = loss(resistances[0], units[0] + extra)
   for at in 1..units.size {
+    // The taker is one of the legs that have been tried.
     invariant 0 <= taker < at
     invariant least.value() == exact_loss(resistances[taker].value(), units[taker] + extra)
 
@@ -105,6 +106,8 @@ fn deal_whole(resistances: [big.Integer], portion: Int, total: Int) -> List<Int>
   while low.limit.add_int(1).compare(high.limit) < 0 {
     // The portions run out between the two levels.
     invariant low.counts.sum() <= total <= high.counts.sum()
+
+    // The levels close in, but never meet.
     invariant low.limit.value() < high.limit.value()
     invariant low.counts.size == high.counts.size
       and every i in 0..low.counts.size { low.counts[i] <= high.counts[i] }

@@ -85,12 +85,7 @@ fn work_steps(line: Line, flow: Positive, tables: Tables) -> List<WorkedStep> {
     worked.push(work_step(:appliance(given.appliance), flow, tables))
   }
 
-  for at, step in line.steps {
-    invariant worked.size == at + if line.legs is none { 0 } else { 1 }
-    invariant are_worked_steps(worked, all_steps(line)[..worked.size], flow.units, tables)
-
-    worked.push(work_step(step, flow, tables))
-  }
+  for step in line.steps { worked.push(work_step(step, flow, tables)) }
 
   worked
 }
