@@ -4,13 +4,9 @@ import ./academies
 import ./model
 import ./samples { us_with }
 
-// Runs `scene` on a machine that has the files us, metric and bad.
+// Runs `scene` on a machine that has the files us and bad.
 pub fn with_tool(scene: fn()) {
-  files: [(Str, [u8]); 3] = [
-    ("us", samples.us_file),
-    ("metric", samples.metric_file),
-    ("bad", "round 1\nround 2\n"),
-  ]
+  files: [(Str, [u8]); 2] = [("us", samples.us_file), ("bad", "round 1\nround 2\n")]
   scenarios.run(main, autostart: false, files: files, scene)
 }
 
@@ -39,12 +35,6 @@ test "a mistake in the layout is pointed out, and no exercise is printed" with s
   })
 }
 
-// What the command gives for a layout that's below zero in `line`.
-pub fn below_zero(line: Str, place: Str, pressure: Str) -> CommandResult {
-  stderr = "hoselay: {line} works out below zero pressure {place}: {pressure}\n"
-  CommandResult { exit_code: 1, stderr }
-}
-
 test "a mistake in the shorthand is reported ahead of a line that's below zero" with scenarios {
   (hose, length) = each(("75x3", 75), ("25x3 25x3", 25))
   with_tool(() => {
@@ -63,7 +53,7 @@ test "a loss that's too large is reported ahead of a line that's below zero" wit
   })
 }
 
-test "legs need their inlets, their outlets and a share, and can't be below zero" with scenarios {
+test "legs need their inlets, their outlets and a share" with scenarios {
   with_tool(() => {
     expect run_command("-t us '[200x2.5, 200x2.5, 200x2.5] siamese fog250'") == CommandResult {
       exit_code: 1,
@@ -80,9 +70,6 @@ test "legs need their inlets, their outlets and a share, and can't be below zero
       exit_code: 1,
       stderr: "hoselay: wye has 2 outlets, but its lines and legs need 3\n  {crowded}\n        ^\n",
     }
-
-    expect run_command("-t us '[400x2.5, 400x2.5] standpipe up 300 300x2.5 down 290 fog250'")
-      == below_zero("L1", "after height change 1 (up 300 ft)", "-7.5 psi")
 
     write_file("own", us_with("", in_place_of: "share 0.1"))
     expect run_command("-t own '200x2.5 fog250'")

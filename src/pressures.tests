@@ -2,9 +2,15 @@
 import server/scenarios { CommandResult, run_command }
 import ./academies
 import ./exercises { amount, lines_under, outcome, printed, rows_under, tables_for }
-import ./main { below_zero, with_tool }
+import ./main { with_tool }
 import ./model { unpadded }
 import ./samples { Billionths, exact_tables, nine_places }
+
+// What the command gives for a layout that's below zero in `line`.
+fn below_zero(line: Str, place: Str, pressure: Str) -> CommandResult {
+  stderr = "hoselay: {line} works out below zero pressure {place}: {pressure}\n"
+  CommandResult { exit_code: 1, stderr }
+}
 
 test "a layout that can't be pumped is refused" with scenarios {
   with_tool(() => {
@@ -18,6 +24,8 @@ test "a layout that can't be pumped is refused" with scenarios {
       == below_zero("L1", "after height change 1 (up 300 ft)", "-0.1 psi")
     expect run_command("-t us '200x2.5 fog250, 1000x1.75 down 10 300x2.5 down 250 fog150'")
       == below_zero("L2", "after height change 1 (down 10 ft)", "-11.5 psi")
+    expect run_command("-t us '[400x2.5, 400x2.5] standpipe up 300 300x2.5 down 290 fog250'")
+      == below_zero("L1", "after height change 1 (up 300 ft)", "-7.5 psi")
   })
 }
 
