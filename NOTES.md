@@ -20,36 +20,27 @@ None.
    smaller.
 
 ## Other rules
-- There are no built-in tables, and no table entry has a default or can be given twice.
-- A number has at most 9 decimal places. A number or a result above about 9.2 billion is refused.
-- A layout whose flows or losses are too large to work out is refused for that, and not as below
-  zero. A pressure partway along a line may be of any size, since the page doesn't print it.
-- Lengths, heights, diameters, flows and nozzle pressures have to be more than 0.
-- Each friction loss and height change is rounded and then added, so that a student can check every
-  sum. Those printed figures decide which branch sets the pressure, even in a near tie that exact
-  figures would settle the other way.
-- A half step of friction or height rounds away from zero. Nozzle pressures, and the losses of
-  splitters and appliances, are used as the tables give them, unrounded.
-- Each length is checked for whole sections as it's written, so `25x3 25x3` is refused. Then hoses of
-  one size in a row are joined, as are climbs in a row and falls in a row. Nothing is reordered.
-  Appliances are never joined, and nothing is joined across one, or from one leg to another.
-- A splitter may have spare outlets, and an appliance spare inlets. Splitters nest at most 100 deep.
-- A count stands for copies in its own place, so they get the labels that they'd have written out.
-- A count may have leading zeros, and any spaces before its `of`. In `up 2 of` and `50x3 of`, the
-  number is the height or the diameter, and `of` is a name.
-- `1 of` is a count too, so it limits the whole layout to 1,000 parts, wherever it is.
-- Parts are added up as each line or leg ends. The caret for too many is at the start of the line or
-  leg where that's first found. A count that's over 1,000 by itself is refused as soon as it's read.
-- The pump has as many outlets as its lines and their legs need.
-- A leg whose share is 0 is still laid, listed and shown. If some legs have no friction at all, the
-  first of those takes the whole flow.
-- A line may have no hose.
-- If branches tie, they all set the pressure.
-- An excess that several branches share is throttled once, on the line that feeds them all.
-- The equipment list has hoses, splitters, appliances and then nozzles, each in the tables' order.
-- Splitters, appliances and nozzles can't have a name in common.
-- A name starts with a letter, goes on with letters, combining marks, 0 to 9 or `_ - / .`, and
-  isn't `up` or `down`. Accents count, whether they're typed with their letters or after them.
-- In a name, i, I and Turkish ı and İ are all one letter, so two names can't differ only in those.
-- Several layout arguments are joined with spaces into one layout. If `--tables` is given twice, the
-  last one counts.
+- **Figures.** Lengths, heights, diameters, flows and nozzle pressures have to be more than 0. A
+  layout whose flows or losses are too large to work out is refused for that, and not as below zero.
+  A pressure partway along a line may be of any size, since the page doesn't print it.
+- **Rounding.** A friction loss or a height change is rounded before it's added, so that a student
+  can check every sum, and a half step rounds away from zero. Nozzle pressures, and the losses of
+  splitters and appliances, are used as the tables give them.
+- **Joining.** Each length is checked for whole sections before it's joined, so `25x3 25x3` is
+  refused. Nothing is reordered, or joined from one leg to another.
+- **Shape.** A line may have no hose. A splitter may have spare outlets, and an appliance spare
+  inlets, and the pump has as many outlets as it needs. Splitters nest at most 100 deep.
+- **Counts.** A count may have leading zeros, and any spaces before its `of`. In `up 2 of` and
+  `50x3 of`, the number is the height or the diameter, and `of` is a name. Even `1 of`, wherever it
+  is, limits the whole layout to 1,000 parts. They're added up as each line or leg ends, and the
+  caret for too many is at the start of the line or leg where that's first found. A count that's
+  over 1,000 by itself is refused as soon as it's read.
+- **Names.** Splitters, appliances and nozzles can't have a name in common. A name starts with a
+  letter, goes on with letters, combining marks, 0 to 9 or `_ - / .`, and isn't `up` or `down`.
+  Accents count, whether they're typed with their letters or after them, but i, I and Turkish ı and
+  İ are all one letter.
+- **The page.** The equipment list has hoses, splitters, appliances and then nozzles, each in the
+  tables' order. An excess that several branches share is throttled once, on the line that feeds
+  them all.
+- **Arguments.** Several layout arguments are joined with spaces into one layout. If `--tables` is
+  given twice, the last one counts.
